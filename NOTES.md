@@ -1,0 +1,18 @@
+# Notes
+
+## Open questions
+- **When does one shape "cover" another?** Here, when it's the one that you see at some pixel of the
+  other. Two shapes that overlap only underneath a third aren't recorded as covering each other. That
+  way each hidden pixel of a shape is put down to exactly one other shape.
+- **Is a shape that touches no pixel "hidden"?** Here it isn't. A shape that falls outside the window,
+  or between pixel centers, is counted apart, as missed.
+
+## Rules that must always hold
+1. Every covered pixel belongs to the topmost shape over it, and a pixel with no shape over it belongs
+   to nobody.
+2. Adding shapes never changes a pixel's owner, or anything else about the shapes already there.
+3. A shape's fragments are exactly the pixels that it owns, in connected pieces.
+4. The record of covers names exactly the shapes that are seen over each shape.
+5. A shape is kept if any of it shows. Otherwise it's counted and discarded.
+6. The edges and corners of the window are covered as thickly as its middle, by the same mix of shapes.
+7. Dropping stops with the first shape that hides enough ground, and not before.
