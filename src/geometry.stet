@@ -1,0 +1,32 @@
+// Points, and the placements that carry them from an outline to the window.
+
+pub data Point { x: F64, y: F64 }
+
+// Where a shape lies. Its outline is scaled by `size`, turned by `angle` radians about its origin,
+// and moved so that the origin is at (x, y). Since y points down, a positive angle is clockwise.
+pub data Placement { x: F64, y: F64, size: F64 = 1.0, angle: F64 = 0.0 }
+
+// Returns where some of an outline's points land in the window.
+pub fn Placement.to_window(self, points: [Point]) -> List<Point> {
+  cos = @size * @angle.cos_full_range()
+  sin = @size * @angle.sin_full_range()
+  points.map(p => Point { x: @x + (p.x * cos - p.y * sin), y: @y + (p.x * sin + p.y * cos) })
+}
+
+// A side of a polygon. Its ends are in order of height, so that two polygons that share a side
+// round its crossings in the same way, and meet with no crack or overlap.
+pub data Edge { top: Point, bottom: Point }
+
+pub fn ring_edges(ring: [Point]) -> List<Edge> {
+  List.filled_by(ring.size, i => {
+    a = ring[i]
+    b = ring[if i + 1 < ring.size { i + 1 } else { 0 }]
+    if a.y <= b.y { Edge { top: a, bottom: b } } else { Edge { top: b, bottom: a } }
+  })
+}
+
+// Returns where the edge crosses a height between its ends. Dividing last keeps the answer exact
+// when an edge between whole or half pixels runs through a pixel's center.
+pub fn Edge.x_at(self, y: F64) -> F64 {
+  @top.x + (y - @top.y) * (@bottom.x - @top.x) / (@bottom.y - @top.y)
+}

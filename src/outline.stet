@@ -1,0 +1,69 @@
+// The form of a shape, before it's given a place, a size and an angle.
+
+import ./geometry { Edge, Placement, Point, ring_edges }
+import ./pixels { Span, Window }
+import ./problem { Problem }
+import ./raster
+
+// How many pixels a shape may reach from its center. That far out, an F64 can still place an edge
+// to a thousandth of a pixel.
+const max_reach = 1e12
+
+// Outlines share their points, so they're cheap to copy. `reach` is the distance from the origin to
+// the farthest point.
+pub type Outline { rings: Frozen<List<List<Point>>>, pub readonly reach: F64 }
+
+// Makes an outline from a polygon's corners, in either direction. The last joins the first.
+pub fn Outline.polygon(corners: [(F64, F64)]) -> Outline fails Problem {
+  Outline.of_rings([copy corners])
+}
+
+// Makes an outline from several polygons. A point is inside it if it's inside an odd number of
+// them, so a ring within another is a hole.
+pub fn Outline.of_rings(corners: [List<(F64, F64)>]) -> Outline fails Problem {
+  rings = corners.map(ring => ring.map(((x, y)) => Point { x, y }))
+  distances = rings.flat_map(ring => ring.map(point => point.x.hypot(point.y)))
+  if not distances.all(distance => distance.is_finite()) { fail :bad_point }
+
+  // An outline with no area would be dropped forever, and never cover the window.
+  reach = distances.max_by(distance => distance) else fail :no_area
+  if reach == 0.0 or not has_area(rings, reach) { fail :no_area }
+  Outline { rings: Frozen.of(rings), reach }
+}
+
+// Looks for some width in each band between two heights that have corners. A signed area wouldn't
+// do, since a bow tie's halves cancel.
+fn has_area(rings: [List<Point>], reach: F64) -> Bool {
+  edges =
+    rings.flat_map(ring => ring_edges(ring.map(p => Point { x: p.x / reach, y: p.y / reach })))
+  heights = edges.flat_map(edge => [edge.top.y, edge.bottom.y]).sorted_by(y => y)
+  for i in 1..heights.size {
+    // This is the golden section, as a symmetric outline may be pinched in the middle.
+    y = heights[i - 1] + (heights[i] - heights[i - 1]) * 0.381966011250105
+    if heights[i] - heights[i - 1] > rounding and width_at(edges, y) > rounding { return true }
+  }
+
+  false
+}
+
+// In an outline whose reach is 1, a length below this may be nothing but rounding error.
+const rounding = 1e-12
+
+fn width_at(edges: [Edge], y: F64) -> F64 {
+  crossed = edges.filter(edge => edge.top.y <= y < edge.bottom.y)
+  xs = crossed.map(edge => edge.x_at(y)).sorted_by(x => x)
+  var width = 0.0
+  for i in 0..xs.size by 2 { width += xs[i + 1] - xs[i] }
+  width
+}
+
+internal fn Outline.allows_size(self, size: F64) -> Bool {
+  size > 0.0 and size * @reach <= max_reach
+}
+
+// Returns all the window's pixels that the shape is over, hidden or not, in reading order.
+pub fn Outline.footprint(self, placement: Placement, window: Window) -> List<Span> fails Problem {
+  is_finite = placement.x.is_finite() and placement.y.is_finite() and placement.angle.is_finite()
+  if not is_finite or not @allows_size(placement.size) { fail :bad_placement }
+  raster.polygon_spans(@rings.flat_map(ring => ring_edges(placement.to_window(ring))), window)
+}

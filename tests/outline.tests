@@ -1,0 +1,135 @@
+import math { pi, tau }
+import random
+
+import fallen { Outline, Placement, Window }
+import ./pictures { draw, pixels_of, pixels_where }
+
+const origin = Placement { x: 0.0, y: 0.0 }
+
+fn picture(outline: Outline, placement: Placement, width: Int, height: Int) -> Text {
+  window = Window(width, height)
+  pixels = pixels_of(outline.footprint(placement, window))
+  draw(window, (x, y) => if pixels.has((y, x)) { "#" } else { "." })
+}
+
+fn square(half: F64) -> List<(F64, F64)> {
+  [(-half, -half), (half, -half), (half, half), (-half, half)]
+}
+
+test "a center on a left or top side is inside, and one on a right or bottom side isn't" {
+  outline = Outline.polygon(square(1.0))
+  expect picture(outline, Placement { x: 1.5, y: 1.5 }, 3, 3) == "##. ##. ..."
+}
+
+test "a ring inside another is a hole" {
+  outline = Outline.of_rings([square(2.0), square(1.0)])
+  expect picture(outline, Placement { x: 2.0, y: 2.0 }, 4, 4) == "#### #..# #..# ####"
+}
+
+test "a positive angle turns a shape clockwise" {
+  pointing_right = Outline.polygon([(0.0, -0.2), (1.0, -0.2), (1.0, 0.2), (0.0, 0.2)])
+  placement = Placement { x: 1.5, y: 1.0, size: 2.0, angle: pi / 2.0 }
+  expect picture(pointing_right, placement, 3, 3) == "... .#. .#."
+}
+
+test "a shape centered outside the window is cut to it" {
+  outline = Outline.polygon(square(1.0))
+  expect picture(outline, Placement { x: -1.0, y: 4.0, size: 3.0 }, 3, 3) == "... ##. ##."
+  expect picture(outline, Placement { x: 1e11, y: -1e11, size: 7e11 }, 2, 2) == "## ##"
+  expect picture(outline, Placement { x: each(-1e308, 1e308), y: 1.0 }, 2, 2) == ".. .."
+}
+
+test "an outline with no area is refused" {
+  expect Outline.polygon([]) fails :no_area
+  expect Outline.polygon([(0.0, 0.0), (0.0, 0.0), (0.0, 0.0)]) fails :no_area
+  expect Outline.polygon([(0.0, 0.0), (1.0, 1.0)]) fails :no_area
+  expect Outline.polygon([(0.1, 0.3), (0.2, 0.6), (0.7, 2.1)]) fails :no_area
+  expect Outline.of_rings([square(1.0), square(1.0)]) fails :no_area
+}
+
+test "a bow tie, a sliver and an outline in odd units all have area" {
+  expect Outline.polygon([(-1.0, -1.0), (1.0, -1.0), (-1.0, 1.0), (1.0, 1.0)]) succeeds
+  expect Outline.polygon([(0.0, 0.0), (1.0, 1.0), (1.0, 1.000001)]) succeeds
+  expect Outline.polygon(square(each(1e-300, 1e300))) succeeds
+}
+
+test "numbers that aren't finite are refused" {
+  bad = each(F64.nan(), F64.infinity(), -F64.infinity())
+  expect Outline.polygon([(0.0, 0.0), (1.0, 0.0), (bad, 1.0)]) fails :bad_point
+
+  placement = each(
+    Placement { ..origin, x: bad },
+    Placement { ..origin, y: bad },
+    Placement { ..origin, size: bad },
+    Placement { ..origin, angle: bad },
+  )
+
+  expect picture(Outline.polygon(square(1.0)), placement, 1, 1) fails :bad_placement
+}
+
+test "a size has to be positive, and within reach" {
+  placement = Placement { ..origin, size: each(0.0, -1.0, 1e12) }
+  expect picture(Outline.polygon(square(1.0)), placement, 1, 1) fails :bad_placement
+}
+
+test "a window has from 1 to 2^32 pixels" {
+  expect Window(1 << 16, 1 << 16).area() == 1 << 32
+  (width, height) = each((0, 1), (1, 0), (-1, -1), (65_537, 65_536), (Int.max_value(), 2))
+  expect Window(width, height) fails :bad_window
+}
+
+// The even-odd rule in whole numbers, with no rounding: counts the sides at or left of a point.
+fn is_inside(ring: [(Int, Int)], x: Int, y: Int) -> Bool {
+  var inside = false
+  for i, (ax, ay) in ring {
+    (bx, by) = ring[(i + 1) % ring.size]
+    side = ((x - ax) * (by - ay) - (y - ay) * (bx - ax)) * (by - ay).sign()
+    if (ay <= y) != (by <= y) and side >= 0 { inside = not inside }
+  }
+
+  inside
+}
+
+// Corners on half pixels put many centers exactly on a side or a corner.
+test "a footprint agrees with exact arithmetic, even on ties" (seed: u32) {
+  var rng = random.new(seed)
+  spread = rng.between(1, 16)
+  halves = List.filled_by(rng.between(3, 9), _ => {
+    (10 + rng.between(-spread, spread), 8 + rng.between(-spread, spread))
+  })
+
+  window = Window(10, 8)
+  expected = pixels_where(window, (x, y) => is_inside(halves, 2 * x + 1, 2 * y + 1))
+  outline = Outline.polygon(halves.map(((x, y)) => (F64(x) / 2.0, F64(y) / 2.0))) catch e {
+    expect e is :no_area and expected.is_empty()
+    return
+  }
+
+  spans = outline.footprint(origin, window)
+  expect pixels_of(spans) == expected
+  expect spans.all(span => span.size() > 0)
+  for i in 1..spans.size {
+    expect spans[i - 1].y < spans[i].y or spans[i - 1].end < spans[i].start
+  }
+}
+
+test "a turned and scaled rectangle has the pixels that lie within its sides" (seed: u32) {
+  var rng = random.new(seed)
+  placement = Placement {
+    x: 20.0 * rng.float() - 4.0,
+    y: 20.0 * rng.float() - 4.0,
+    size: 0.1 + 5.0 * rng.float(),
+    angle: tau * rng.float(),
+  }
+
+  window = Window(12, 11)
+  expected = pixels_where(window, (x, y) => {
+    (dx, dy) = (F64(x) + 0.5 - placement.x, F64(y) + 0.5 - placement.y)
+    distance = dx.hypot(dy) / placement.size
+    bearing = dy.atan2(dx) - placement.angle
+    -1.0 < distance * bearing.cos() < 3.0 and 0.0 < distance * bearing.sin() < 1.0
+  })
+
+  outline = Outline.polygon([(-1.0, 0.0), (3.0, 0.0), (3.0, 1.0), (-1.0, 1.0)])
+  expect pixels_of(outline.footprint(placement, window)) == expected
+}
