@@ -5,10 +5,14 @@ pub module
 
 import ./src/geometry
 import ./src/outline
+import ./src/pile
 import ./src/pixels
 import ./src/problem
 
+pub type Layer<T: Owned> = pile.Layer<T>
+pub type Outcome = pile.Outcome
 pub type Outline = outline.Outline
+pub type Pile<T: Owned + Copy> = pile.Pile<T>
 pub type Placement = geometry.Placement
 pub type Point = geometry.Point
 pub type Problem = problem.Problem

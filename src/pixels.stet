@@ -2,8 +2,8 @@
 
 import ./problem { Problem }
 
-// Every layer owns a pixel, so within this limit a layer's index fits in a u32.
-const max_area = 1 << 32
+// Every layer owns a pixel, so within this limit the number of layers fits in a u32.
+const max_area = (1 << 32) - 1
 
 pub type Window { pub readonly width: Int, pub readonly height: Int }
   where 1 <= width <= max_area and 1 <= height <= max_area and width * height <= max_area

@@ -72,9 +72,9 @@ test "a size has to be positive, and within reach" {
   expect picture(Outline.polygon(square(1.0)), placement, 1, 1) fails :bad_placement
 }
 
-test "a window has from 1 to 2^32 pixels" {
-  expect Window(1 << 16, 1 << 16).area() == 1 << 32
-  (width, height) = each((0, 1), (1, 0), (-1, -1), (65_537, 65_536), (Int.max_value(), 2))
+test "a window has from 1 to 2^32 - 1 pixels" {
+  expect Window(65_537, 65_535).area() == (1 << 32) - 1
+  (width, height) = each((0, 1), (1, 0), (-1, -1), (65_536, 65_536), (Int.max_value(), 2))
   expect Window(width, height) fails :bad_window
 }
 

@@ -1,0 +1,66 @@
+// A heap of shapes that grows downward.
+
+import ./geometry { Placement }
+import ./ground { Ground }
+import ./outline { Outline }
+import ./pixels { Span, Window }
+import ./problem { Problem }
+
+// A shape that can be seen, at least in part.
+pub data Layer<T: Owned> { payload: T, outline: Outline, placement: Placement, visible: List<Span> }
+
+// What became of a shape. A kept one comes with its index among the layers.
+pub type Outcome = kept(u32) | hidden | missed
+
+pub type Pile<T: Owned + Copy> {
+  ground: Ground,
+  // The first layer is the topmost.
+  pub readonly layers: List<Layer<T>> = [],
+  // The shapes that were over some pixels, all of which were already covered.
+  pub readonly hidden_count: Int = 0,
+  // The shapes that were over none of the window's pixels.
+  pub readonly missed_count: Int = 0,
+}
+
+pub fn Pile.new(window: Window) -> Pile<T> { Pile { ground: Ground(window) } }
+
+pub fn Pile.window(self) -> Window { @ground.window }
+
+// Returns the index of the layer that's seen at a pixel, or none if the pixel is uncovered or
+// outside the window.
+pub fn Pile.owner(self, x: Int, y: Int) -> u32? { @ground.owner(x, y) }
+
+// Returns the whole map of owners, in which pixel (x, y) is at `y * width + x`.
+pub fn Pile.owners(self) -> List<u32?> { @ground.owners() }
+
+// Returns the ground that still shows, in reading order.
+pub fn Pile.uncovered(self) -> List<Span> { @ground.uncovered() }
+
+pub fn Pile.covered_area(self) -> Int { @ground.covered_area }
+
+// Returns the share of the window that's covered, from 0 to 1.
+pub fn Pile.coverage(self) -> F64 { F64(@ground.covered_area) / F64(@ground.window.area()) }
+
+// Slips one shape beneath all those that are already there.
+pub fn Pile.place(
+  edit self,
+  outline: Outline,
+  placement: Placement,
+  payload: T,
+) -> ignorable Outcome fails Problem {
+  footprint = outline.footprint(placement, @ground.window)
+  if footprint.is_empty() {
+    @missed_count += 1
+    return :missed
+  }
+
+  index = u32(@layers.size)
+  visible = @ground.slip_under(footprint, index)
+  if visible.is_empty() {
+    @hidden_count += 1
+    return :hidden
+  }
+
+  @layers.push(Layer { payload, outline, placement, visible })
+  :kept(index)
+}

@@ -1,0 +1,123 @@
+import math { tau }
+import random
+
+import fallen { Outcome, Outline, Pile, Placement, Window }
+import ./pictures { draw, pixels_of, pixels_where }
+
+const origin = Placement { x: 0.0, y: 0.0 }
+
+fn box(left: Int, top: Int, right: Int, bottom: Int) -> Outline {
+  corners = [(left, top), (right, top), (right, bottom), (left, bottom)]
+  Outline.polygon(corners.map(((x, y)) => (F64(x), F64(y))))
+}
+
+fn picture(pile: Pile<Text>) -> Text {
+  draw(pile.window(), (x, y) => pile.owner(x, y).map(i => pile.layers[i].payload) else ".")
+}
+
+test "a new shape goes beneath the others" {
+  var pile = Pile<Text>(Window(4, 3))
+  expect pile.place(box(0, 0, 2, 2), origin, "a") == :kept(0)
+  expect pile.place(box(1, 1, 4, 3), origin, "b") == :kept(1)
+  expect picture(pile) == "aa.. aabb .bbb"
+  expect pile.coverage() == 0.75
+}
+
+test "shapes that can't be seen are counted and discarded" {
+  var pile = Pile<Text>(Window(3, 1))
+  pile.place(box(0, 0, 1, 1), origin, "a")
+  pile.place(box(1, 0, 2, 1), origin, "b")
+  expect pile.place(box(-5, 0, 2, 9), origin, "under both") == :hidden
+  expect pile.place(box(3, 0, 4, 1), origin, "outside") == :missed
+  expect pile.place(box(0, 0, 1, 1), Placement { x: 2.0, y: 0.0, size: 0.4 }, "speck") == :missed
+  expect pile.place(box(0, 0, 3, 1), origin, "c") == :kept(2)
+  expect pile.place(box(0, 0, 3, 1), origin, "too late") == :hidden
+  expect (picture(pile), pile.hidden_count, pile.missed_count) == ("abc", 2, 2)
+}
+
+test "a pixel outside the window has no owner" {
+  var pile = Pile<Text>(Window(2, 2))
+  pile.place(box(-9, -9, 9, 9), origin, "a")
+  (x, y) = each((-1, 1), (2, 0), (0, -1), (0, 2), (Int.min_value(), Int.max_value()))
+  expect pile.owner(x, y) is none
+}
+
+test "a shape that's refused leaves no trace" {
+  var pile = Pile<Text>(Window(2, 1))
+  expect pile.place(box(0, 0, 1, 1), Placement { ..origin, size: 0.0 }, "a") fails :bad_placement
+  expect (picture(pile), pile.hidden_count, pile.missed_count) == ("..", 0, 0)
+}
+
+// A random pile, whose payloads are the shapes' positions in `footprints`.
+data Scene { pile: Pile<Int>, footprints: List<List<(Int, Int)>>, outcomes: List<Outcome> }
+
+// The polygons cross themselves, so they have holes and thin parts.
+fn random_scene(seed: u32) -> Scene {
+  var rng = random.new(seed)
+  window = Window(rng.between(1, 16), rng.between(1, 10))
+  var scene = Scene { pile: Pile<Int>(window), footprints: [], outcomes: [] }
+  for number in 0..rng.below(30) {
+    corners = List.filled_by(rng.between(3, 8), _ => (rng.normal(), rng.normal()))
+    outline = Outline.polygon(corners)
+    placement = Placement {
+      x: F64(window.width + 4) * rng.float() - 2.0,
+      y: F64(window.height + 4) * rng.float() - 2.0,
+      size: 0.5 + 6.0 * rng.float(),
+      angle: tau * rng.float(),
+    }
+
+    scene.footprints.push(pixels_of(outline.footprint(placement, window)))
+    scene.outcomes.push(scene.pile.place(outline, placement, number))
+  }
+
+  scene
+}
+
+// The model paints every shape in full, from the bottom up, and returns the one on top of each
+// pixel.
+fn paint(footprints: [List<(Int, Int)>]) -> Map<(Int, Int), Int> {
+  var canvas = Map<(Int, Int), Int>()
+  for number, footprint in reverse footprints {
+    for pixel in footprint { canvas[pixel] = number }
+  }
+
+  canvas
+}
+
+test "each pixel belongs to the shape that a painter would put there last" (seed: u32) {
+  Scene { pile, footprints, .. } = random_scene(seed)
+  canvas = paint(footprints)
+  window = pile.window()
+  owners = pile.owners()
+  expect owners.size == window.area()
+  for (y, x) in pixels_where(window, (_, _) => true) {
+    expect pile.owner(x, y).map(i => pile.layers[i].payload) == canvas.get((y, x))
+    expect owners[y * window.width + x] == pile.owner(x, y)
+  }
+
+  expect pile.covered_area() == canvas.size
+  expect pixels_of(pile.uncovered()) == pixels_where(window, (x, y) => not canvas.has((y, x)))
+}
+
+test "a shape is kept exactly if a painter would leave some of it showing" (seed: u32) {
+  Scene { pile, footprints, outcomes } = random_scene(seed)
+  showing = Set.of(paint(footprints).values()).keys().sorted()
+  expect pile.layers.map(layer => layer.payload) == showing
+  for number, outcome in outcomes {
+    expect outcome == match showing.find(number) {
+      some(index) => :kept(u32(index))
+      none => if footprints[number].is_empty() { :missed } else { :hidden }
+    }
+  }
+
+  expect pile.hidden_count == outcomes.count(outcome => outcome is :hidden)
+  expect pile.missed_count == outcomes.count(outcome => outcome is :missed)
+}
+
+test "a layer's visible spans are the pixels that it owns" (seed: u32) {
+  pile = random_scene(seed).pile
+  for index, layer in pile.layers {
+    owned = pixels_where(pile.window(), (x, y) => pile.owner(x, y) == u32(index))
+    expect pixels_of(layer.visible) == owned
+  }
+}
