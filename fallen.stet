@@ -3,12 +3,14 @@
 
 pub module
 
+import ./src/fragments
 import ./src/geometry
 import ./src/outline
 import ./src/pile
 import ./src/pixels
 import ./src/problem
 
+pub type Fragment = fragments.Fragment
 pub type Layer<T: Owned> = pile.Layer<T>
 pub type Outcome = pile.Outcome
 pub type Outline = outline.Outline

@@ -1,5 +1,6 @@
 // A heap of shapes that grows downward.
 
+import ./fragments { Fragment }
 import ./geometry { Placement }
 import ./ground { Ground }
 import ./outline { Outline }
@@ -7,7 +8,15 @@ import ./pixels { Span, Window }
 import ./problem { Problem }
 
 // A shape that can be seen, at least in part.
-pub data Layer<T: Owned> { payload: T, outline: Outline, placement: Placement, visible: List<Span> }
+pub data Layer<T: Owned> {
+  payload: T,
+  outline: Outline,
+  placement: Placement,
+  // The pixels that it owns, in the order of each piece's first pixel.
+  fragments: List<Fragment>,
+}
+
+pub fn Layer.visible_area(self) -> Int { @fragments.sum(fragment => fragment.area()) }
 
 // What became of a shape. A kept one comes with its index among the layers.
 pub type Outcome = kept(u32) | hidden | missed
@@ -61,6 +70,6 @@ pub fn Pile.place(
     return :hidden
   }
 
-  @layers.push(Layer { payload, outline, placement, visible })
+  @layers.push(Layer { payload, outline, placement, fragments: fragments.split(visible) })
   :kept(index)
 }

@@ -23,6 +23,32 @@ test "a new shape goes beneath the others" {
   expect pile.coverage() == 0.75
 }
 
+test "a shape that's crossed by another shows in two fragments" {
+  var pile = Pile<Text>(Window(4, 2))
+  pile.place(box(1, 0, 2, 2), origin, "a")
+  pile.place(box(0, 0, 4, 2), origin, "b")
+  expect picture(pile) == "babb babb"
+  expect pile.layers[1].fragments.map(fragment => fragment.area()) == [2, 4]
+}
+
+test "pixels that meet only at a corner are in different fragments" {
+  var pile = Pile<Text>(Window(2, 2))
+  pile.place(box(0, 0, 1, 1), origin, "a")
+  pile.place(box(1, 1, 2, 2), origin, "b")
+  pile.place(box(0, 0, 2, 2), origin, "c")
+  expect picture(pile) == "ac cb"
+  expect pile.layers[2].fragments.size == 2
+}
+
+test "arms that join lower down are one fragment" {
+  var pile = Pile<Text>(Window(5, 3))
+  pile.place(box(1, 0, 2, 2), origin, "a")
+  pile.place(box(3, 0, 4, 1), origin, "b")
+  pile.place(box(0, 0, 5, 3), origin, "c")
+  expect picture(pile) == "cacbc caccc ccccc"
+  expect pile.layers[2].fragments.size == 1
+}
+
 test "shapes that can't be seen are counted and discarded" {
   var pile = Pile<Text>(Window(3, 1))
   pile.place(box(0, 0, 1, 1), origin, "a")
@@ -114,10 +140,40 @@ test "a shape is kept exactly if a painter would leave some of it showing" (seed
   expect pile.missed_count == outcomes.count(outcome => outcome is :missed)
 }
 
-test "a layer's visible spans are the pixels that it owns" (seed: u32) {
+// The model floods outward from each pixel that's in no piece yet.
+fn connected_pieces(pixels: [(Int, Int)]) -> List<List<(Int, Int)>> {
+  var left = Set.of(pixels), pieces = List<List<(Int, Int)>>()
+  for first in pixels {
+    var piece = List<(Int, Int)>(), waiting: List<(Int, Int)> = [first]
+    while waiting.pop() is some((y, x)) {
+      if not left.swap_remove((y, x)) { continue }
+      piece.push((y, x))
+      waiting.extend([(y - 1, x), (y + 1, x), (y, x - 1), (y, x + 1)])
+    }
+
+    if not piece.is_empty() { pieces.push(piece.sorted()) }
+  }
+
+  pieces
+}
+
+test "a layer's fragments are the connected pieces of the pixels that it owns" (seed: u32) {
   pile = random_scene(seed).pile
   for index, layer in pile.layers {
     owned = pixels_where(pile.window(), (x, y) => pile.owner(x, y) == u32(index))
-    expect pixels_of(layer.visible) == owned
+    expect layer.fragments.map(fragment => pixels_of(fragment.spans)) == connected_pieces(owned)
+    expect layer.visible_area() == owned.size
   }
+}
+
+test "a sheet under scattered specks splits into the pieces of their maze" (seed: u32) {
+  var rng = random.new(seed), pile = Pile<Int>(Window(14, 14))
+  for (y, x) in pixels_where(pile.window(), (_, _) => true) {
+    if rng.chance(0.38) { pile.place(box(x, y, x + 1, y + 1), origin, 0) }
+  }
+
+  maze = pixels_of(pile.uncovered())
+  :kept(sheet) = pile.place(box(0, 0, 14, 14), origin, 1) else panic("the specks left no room")
+  pieces = pile.layers[sheet].fragments.map(fragment => pixels_of(fragment.spans))
+  expect pieces == connected_pieces(maze)
 }
