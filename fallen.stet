@@ -3,6 +3,7 @@
 
 pub module
 
+import ./src/covers
 import ./src/fragments
 import ./src/geometry
 import ./src/outline
@@ -10,6 +11,7 @@ import ./src/pile
 import ./src/pixels
 import ./src/problem
 
+pub type Cover = covers.Cover
 pub type Fragment = fragments.Fragment
 pub type Layer<T: Owned> = pile.Layer<T>
 pub type Outcome = pile.Outcome

@@ -21,6 +21,8 @@ pub fn Ground.owner(self, x: Int, y: Int) -> u32? {
   try row.owners.get(x)
 }
 
+pub fn Ground.owners_in(self, span: Span) -> [u32?] { @rows[span.y].owners[span.start..span.end] }
+
 pub fn Ground.owners(self) -> List<u32?> {
   var owners = List<u32?>()
   owners.reserve_exact(@window.area())

@@ -1,5 +1,6 @@
 // A heap of shapes that grows downward.
 
+import ./covers { Cover }
 import ./fragments { Fragment }
 import ./geometry { Placement }
 import ./ground { Ground }
@@ -14,6 +15,8 @@ pub data Layer<T: Owned> {
   placement: Placement,
   // The pixels that it owns, in the order of each piece's first pixel.
   fragments: List<Fragment>,
+  // The layers that are seen over the rest of it, topmost first.
+  covered_by: List<Cover>,
 }
 
 pub fn Layer.visible_area(self) -> Int { @fragments.sum(fragment => fragment.area()) }
@@ -45,6 +48,9 @@ pub fn Pile.owners(self) -> List<u32?> { @ground.owners() }
 // Returns the ground that still shows, in reading order.
 pub fn Pile.uncovered(self) -> List<Span> { @ground.uncovered() }
 
+// Returns the record of which layers cover which, in order of `below` and then of `above`.
+pub fn Pile.covers(self) -> List<Cover> { @layers.flat_map(layer => layer.covered_by) }
+
 pub fn Pile.covered_area(self) -> Int { @ground.covered_area }
 
 // Returns the share of the window that's covered, from 0 to 1.
@@ -70,6 +76,14 @@ pub fn Pile.place(
     return :hidden
   }
 
-  @layers.push(Layer { payload, outline, placement, fragments: fragments.split(visible) })
+  covered_by = covers.over(@ground, footprint, index)
+  @layers.push(Layer {
+    payload,
+    outline,
+    placement,
+    fragments: fragments.split(visible),
+    covered_by,
+  })
+
   :kept(index)
 }

@@ -1,7 +1,7 @@
 import math { tau }
 import random
 
-import fallen { Outcome, Outline, Pile, Placement, Window }
+import fallen { Cover, Outcome, Outline, Pile, Placement, Window }
 import ./pictures { draw, pixels_of, pixels_where }
 
 const origin = Placement { x: 0.0, y: 0.0 }
@@ -47,6 +47,17 @@ test "arms that join lower down are one fragment" {
   pile.place(box(0, 0, 5, 3), origin, "c")
   expect picture(pile) == "cacbc caccc ccccc"
   expect pile.layers[2].fragments.size == 1
+}
+
+test "a shape is covered by those that are seen over it, and not by a neighbor or a buried part" {
+  var pile = Pile<Text>(Window(6, 1))
+  pile.place(box(1, 0, 3, 1), origin, "a")
+  pile.place(box(0, 0, 3, 1), origin, "b")
+  pile.place(box(5, 0, 6, 1), origin, "c")
+  pile.place(box(2, 0, 5, 1), origin, "d")
+  expect picture(pile) == "baaddc"
+  expect pile.covers()
+    == [Cover { above: 0, below: 1, area: 2 }, Cover { above: 0, below: 3, area: 1 }]
 }
 
 test "shapes that can't be seen are counted and discarded" {
@@ -138,6 +149,26 @@ test "a shape is kept exactly if a painter would leave some of it showing" (seed
 
   expect pile.hidden_count == outcomes.count(outcome => outcome is :hidden)
   expect pile.missed_count == outcomes.count(outcome => outcome is :missed)
+}
+
+test "the covers count the pixels of each layer that a painter would paint over" (seed: u32) {
+  Scene { pile, footprints, .. } = random_scene(seed)
+  canvas = paint(footprints)
+  var expected = List<Cover>()
+  for below, lower in pile.layers {
+    for above, upper in pile.layers {
+      area = footprints[lower.payload].count(pixel => canvas.get(pixel) == upper.payload)
+      if above != below and area > 0 {
+        expected.push(Cover { above: u32(above), below: u32(below), area })
+      }
+    }
+
+    hidden_area = lower.covered_by.sum(cover => cover.area)
+    expect lower.visible_area() + hidden_area == footprints[lower.payload].size
+  }
+
+  expect pile.covers() == expected
+  expect expected.all(cover => cover.above < cover.below)
 }
 
 // The model floods outward from each pixel that's in no piece yet.
