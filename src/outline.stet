@@ -9,9 +9,14 @@ import ./raster
 // to a thousandth of a pixel.
 const max_reach = 1e12
 
-// Outlines share their points, so they're cheap to copy. `reach` is the distance from the origin to
-// the farthest point.
-pub type Outline { rings: Frozen<List<List<Point>>>, pub readonly reach: F64 }
+// Outlines share their points, so they're cheap to copy.
+type Form = disc | rings(Frozen<List<List<Point>>>)
+
+// `reach` is the distance from the origin to the farthest point.
+pub type Outline { form: Form, pub readonly reach: F64 }
+
+// A true circle of radius 1 around the origin, which stays round at any size.
+pub fn Outline.disc() -> Outline { Outline { form: :disc, reach: 1.0 } }
 
 // Makes an outline from a polygon's corners, in either direction. The last joins the first.
 pub fn Outline.polygon(corners: [(F64, F64)]) -> Outline fails Problem {
@@ -28,7 +33,7 @@ pub fn Outline.of_rings(corners: [List<(F64, F64)>]) -> Outline fails Problem {
   // An outline with no area would be dropped forever, and never cover the window.
   reach = distances.max_by(distance => distance) else fail :no_area
   if reach == 0.0 or not has_area(rings, reach) { fail :no_area }
-  Outline { rings: Frozen.of(rings), reach }
+  Outline { form: :rings(Frozen.of(rings)), reach }
 }
 
 // Looks for some width in each band between two heights that have corners. A signed area wouldn't
@@ -65,5 +70,10 @@ internal fn Outline.allows_size(self, size: F64) -> Bool {
 pub fn Outline.footprint(self, placement: Placement, window: Window) -> List<Span> fails Problem {
   is_finite = placement.x.is_finite() and placement.y.is_finite() and placement.angle.is_finite()
   if not is_finite or not @allows_size(placement.size) { fail :bad_placement }
-  raster.polygon_spans(@rings.flat_map(ring => ring_edges(placement.to_window(ring))), window)
+  match @form {
+    :disc => raster.disc_spans(Point { x: placement.x, y: placement.y }, placement.size, window)
+    :rings(rings) => {
+      raster.polygon_spans(rings.flat_map(ring => ring_edges(placement.to_window(ring))), window)
+    }
+  }
 }

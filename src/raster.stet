@@ -1,6 +1,6 @@
 // Finds the pixels that a shape is over, which are those whose centers are inside it.
 
-import ./geometry { Edge }
+import ./geometry { Edge, Point }
 import ./pixels { Span, Window }
 
 // Returns the pixels inside some closed rings of edges, by the even-odd rule, in reading order.
@@ -19,6 +19,21 @@ pub fn polygon_spans(edges: [Edge], window: Window) -> List<Span> {
   for i in 0..crossings.size by 2 {
     (y, start) = crossings[i]
     add_span(edit spans, Span { y, start, end: crossings[i + 1].1 })
+  }
+
+  spans
+}
+
+pub fn disc_spans(center: Point, radius: F64, window: Window) -> List<Span> {
+  var spans = List<Span>()
+  first_row = first_pixel_from(center.y - radius, window.height)
+  for y in first_row..first_pixel_from(center.y + radius, window.height) {
+    rise = (F64(y) + 0.5 - center.y).abs()
+    if rise >= radius { continue }
+    half_width = ((radius - rise) * (radius + rise)).sqrt()
+    start = first_pixel_from(center.x - half_width, window.width)
+    end = first_pixel_from(center.x + half_width, window.width)
+    add_span(edit spans, Span { y, start, end })
   }
 
   spans

@@ -133,3 +133,16 @@ test "a turned and scaled rectangle has the pixels that lie within its sides" (s
   outline = Outline.polygon([(-1.0, 0.0), (3.0, 0.0), (3.0, 1.0), (-1.0, 1.0)])
   expect pixels_of(outline.footprint(placement, window)) == expected
 }
+
+test "a disc's size is its radius" {
+  placement = Placement { x: 2.5, y: 2.5, size: 2.4 }
+  expect picture(Outline.disc(), placement, 5, 5) == ".###. ##### ##### ##### .###."
+}
+
+test "a disc has the pixels whose centers are within its radius" (seed: u32) {
+  var rng = random.new(seed)
+  (x, y, size) = (20.0 * rng.float() - 4.0, 20.0 * rng.float() - 4.0, 0.1 + 9.0 * rng.float())
+  window = Window(12, 11)
+  expected = pixels_where(window, (i, j) => (F64(i) + 0.5 - x).hypot(F64(j) + 0.5 - y) < size)
+  expect pixels_of(Outline.disc().footprint(Placement { x, y, size }, window)) == expected
+}
