@@ -1,5 +1,13 @@
-// Why a call was refused.
-pub type Problem = bad_window | bad_point | no_area | bad_placement
+// Why a call was refused. A case that's about a kind has its position in the list of kinds.
+pub type Problem =
+  | bad_window
+  | bad_point
+  | no_area
+  | bad_placement
+  | bad_sizes(Int)
+  | bad_angles(Int)
+  | bad_weight(Int)
+  | no_kinds
 
 Problem is Shown {
   fn text(self) -> Text {
@@ -8,6 +16,11 @@ Problem is Shown {
       :bad_point => "an outline's points have to be finite"
       :no_area => "the outline encloses no area"
       :bad_placement => "a placement has to be finite, with a size above 0 and a reach up to 10^12"
+      :bad_sizes(i) =>
+        "kind {i}'s sizes have to be finite, above 0, in order and reach at most 10^12"
+      :bad_angles(i) => "kind {i}'s angles have to be finite and in order"
+      :bad_weight(i) => "kind {i}'s weight has to be finite, and can't be negative"
+      :no_kinds => "there has to be a kind whose weight is above 0"
     }
   }
 }

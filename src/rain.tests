@@ -1,0 +1,104 @@
+fn discs(smallest: F64, largest: F64, falloff: F64 = 0.0, weight: F64 = 1.0) -> Kind<Int> {
+  Kind { outline: Outline.disc(), payload: 0, sizes: Sizes { smallest, largest, falloff }, weight }
+}
+
+fn drops(kinds: [Kind<Int>], window: Window, count: Int) -> List<Drop> {
+  rain = Rain(kinds, window)
+  var rng = random.new(1)
+  List.filled_by(count, _ => rain.next(edit rng))
+}
+
+// Allows four standard deviations around the count that a chance leads us to expect.
+fn is_likely(count: Int, trials: Int, chance: F64) -> Bool {
+  mean = F64(trials) * chance
+  F64(count).is_near(mean, 4.0 * (mean * (1.0 - chance)).sqrt())
+}
+
+test "a corner, an edge and the middle each get the shapes that an endless floor would" {
+  // The diamond reaches 4 units, so that a mix-up of size and reach would show.
+  diamond = Outline.polygon([(4.0, 0.0), (0.0, 1.0), (-4.0, 0.0), (0.0, -1.0)])
+  kinds = [
+    discs(1.0, 2.0, weight: 6.0),
+    discs(2.0, 40.0, falloff: 3.0),
+    Kind {
+      outline: diamond,
+      payload: 0,
+      sizes: Sizes { smallest: 1.0, largest: 3.0 },
+      weight: 2.0,
+    },
+  ]
+
+  // These are worked out by hand, from the mean size and the mean squared size of each kind.
+  weights = [6.0, 1.0, 2.0]
+  mean_areas = [3.14159 * 7.0 / 3.0, 3.14159 * 24.026, 8.0 * 13.0 / 3.0]
+  mean_reaches = [1.5, 3.8095, 8.0]
+  mean_squared_reaches = [7.0 / 3.0, 24.026, 16.0 * 13.0 / 3.0]
+  var total = 0.0
+  for k in 0..3 {
+    total += weights[k] * (45.0 + 28.0 * mean_reaches[k] + 4.0 * mean_squared_reaches[k])
+  }
+
+  window = Window(9, 5)
+  trials = 30_000
+  var hits = Map<(Int, Int, Int), Int>()
+  for drop in drops(kinds, window, trials) {
+    for span in kinds[drop.kind].outline.footprint(drop.placement, window) {
+      for x in span.start..span.end { hits.increment((drop.kind, x, span.y)) }
+    }
+  }
+
+  for k in 0..3 {
+    for (x, y) in [(0, 0), (8, 0), (0, 4), (8, 4), (4, 0), (4, 4), (0, 2), (8, 2), (4, 2)] {
+      expect is_likely(hits.get((k, x, y)) else 0, trials, weights[k] * mean_areas[k] / total)
+    }
+  }
+}
+
+test "the shapes centered in the window have the weights and sizes that were asked for" {
+  kinds = [discs(1.0, 9.0, weight: 3.0), discs(1.0, 1.0, weight: 0.0), discs(2.0, 2.0)]
+  inside = drops(kinds, Window(20, 10), 20_000).filter(drop => {
+    0.0 <= drop.placement.x < 20.0 and 0.0 <= drop.placement.y < 10.0
+  })
+
+  expect is_likely(inside.count(drop => drop.kind == 0), inside.size, 0.75)
+  expect is_likely(inside.count(drop => drop.placement.size > 5.0), inside.size, 0.375)
+  expect inside.all(drop => drop.kind != 1)
+}
+
+test "angles are spread evenly over their range" {
+  kind = Kind { ..discs(1.0, 1.0), angles: Angles { least: -1.0, most: 3.0 } }
+  angles = drops([kind], Window(5, 5), 4000).map(drop => drop.placement.angle)
+  expect angles.all(angle => -1.0 <= angle <= 3.0)
+  expect is_likely(angles.count(angle => angle < 0.0), 4000, 0.25)
+}
+
+test "a few giants don't make the small shapes miss" {
+  window = Window(50, 50)
+  landed = drops([discs(1.0, 1e9, falloff: 3.0)], window, 1000).count(drop => {
+    not Outline.disc().footprint(drop.placement, window).is_empty()
+  })
+
+  expect landed > 900
+}
+
+test "weights at the ends of a float's range keep their ratio" {
+  weight = each(5e-324, 5e307)
+  kinds = [discs(1.0, 2.0, weight: weight), discs(1.0, 2.0, weight: 3.0 * weight)]
+  expect is_likely(drops(kinds, Window(99, 99), 2000).count(drop => drop.kind == 0), 2000, 0.25)
+}
+
+test "a bad kind is named" {
+  good = discs(1.0, 2.0)
+  window = Window(1, 1)
+  expect Rain([good, discs(2.0, 1.0)], window) fails :bad_sizes(1)
+  expect Rain([good, discs(2.0, 2e12)], window) fails :bad_sizes(1)
+
+  bad = each(-1.0, F64.nan(), F64.infinity())
+  expect Rain([Kind { ..good, angles: Angles { most: bad } }], window) fails :bad_angles(0)
+  expect Rain([good, good, Kind { ..good, weight: bad }], window) fails :bad_weight(2)
+}
+
+test "some kind has to be able to fall" {
+  expect Rain(List<Kind<Int>>(), Window(1, 1)) fails :no_kinds
+  expect Rain([discs(1.0, 2.0, weight: 0.0)], Window(1, 1)) fails :no_kinds
+}
