@@ -14,5 +14,11 @@
 3. A shape's fragments are exactly the pixels that it owns, in connected pieces.
 4. The record of covers names exactly the shapes that are seen over each shape.
 5. A shape is kept if any of it shows. Otherwise it's counted and discarded.
-6. The edges and corners of the window are covered as thickly as its middle, by the same mix of shapes.
+6. Shapes fall as thickly on the edges and corners of the window as on its middle, in the same mix.
 7. Dropping stops with the first shape that hides enough ground, and not before.
+
+## Other rules
+- Stopping at a coverage slightly favors the middle of a window that's only a few shapes wide, since
+  the shape that reaches the goal tends to be one that lands well inside. With shapes that reach up to
+  6 pixels, stopping at half leaves a corner bare 48% of the time in a 10 by 10 window and the middle
+  44%. At 40 by 40 they're within one point.

@@ -10,9 +10,13 @@ import ./src/outline
 import ./src/pile
 import ./src/pixels
 import ./src/problem
+import ./src/rain
+import ./src/sizes
 
+pub type Angles = rain.Angles
 pub type Cover = covers.Cover
 pub type Fragment = fragments.Fragment
+pub type Kind<T: Owned> = rain.Kind<T>
 pub type Layer<T: Owned> = pile.Layer<T>
 pub type Outcome = pile.Outcome
 pub type Outline = outline.Outline
@@ -20,5 +24,6 @@ pub type Pile<T: Owned + Copy> = pile.Pile<T>
 pub type Placement = geometry.Placement
 pub type Point = geometry.Point
 pub type Problem = problem.Problem
+pub type Sizes = sizes.Sizes
 pub type Span = pixels.Span
 pub type Window = pixels.Window

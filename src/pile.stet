@@ -1,5 +1,7 @@
 // A heap of shapes that grows downward.
 
+import random { Rng }
+
 import ./covers { Cover }
 import ./fragments { Fragment }
 import ./geometry { Placement }
@@ -7,6 +9,7 @@ import ./ground { Ground }
 import ./outline { Outline }
 import ./pixels { Span, Window }
 import ./problem { Problem }
+import ./rain { Kind, Rain }
 
 // A shape that can be seen, at least in part.
 pub data Layer<T: Owned> {
@@ -86,4 +89,28 @@ pub fn Pile.place(
   })
 
   :kept(index)
+}
+
+// Slips random shapes beneath the pile until at least the share `coverage` of the window is
+// covered.
+//
+// If that takes more than `max_drops` shapes, it fails with `out_of_drops` and leaves those that
+// fell in the pile. Any other failure changes nothing.
+pub fn Pile.cover(
+  edit self,
+  kinds: [Kind<T>],
+  edit rng: Rng,
+  coverage: F64 = 1.0,
+  max_drops: Size? = none,
+) fails Problem {
+  if not (0.0 <= coverage <= 1.0) { fail :bad_coverage }
+  rain = Rain(kinds, @ground.window)
+  var drops = 0
+  while @coverage() < coverage {
+    if drops == max_drops { fail :out_of_drops }
+    drop = rain.next(edit rng)
+    kind = kinds[drop.kind]
+    @place(kind.outline, drop.placement, kind.payload)
+    drops += 1
+  }
 }

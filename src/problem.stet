@@ -8,6 +8,8 @@ pub type Problem =
   | bad_angles(Int)
   | bad_weight(Int)
   | no_kinds
+  | bad_coverage
+  | out_of_drops
 
 Problem is Shown {
   fn text(self) -> Text {
@@ -21,6 +23,8 @@ Problem is Shown {
       :bad_angles(i) => "kind {i}'s angles have to be finite and in order"
       :bad_weight(i) => "kind {i}'s weight has to be finite, and can't be negative"
       :no_kinds => "there has to be a kind whose weight is above 0"
+      :bad_coverage => "the coverage has to be from 0 to 1"
+      :out_of_drops => "max_drops shapes fell without covering enough of the window"
     }
   }
 }
