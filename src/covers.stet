@@ -11,9 +11,13 @@ pub data Cover { above: u32, below: u32, area: Int }
 pub fn over(ground: Ground, footprint: [Span], below: u32) -> List<Cover> {
   var areas = Map<u32, Int>()
   for span in footprint {
-    for run in ground.owners_in(span).chunks_by(owner => owner) {
-      above = run[0] else panic("a shape that was laid left its own footprint uncovered")
-      if above != below { areas.get_or_insert(above, 0) += run.size }
+    owners = ground.owners_in(span)
+    var start = 0
+    while start < owners.size {
+      above = owners[start] else panic("a shape that was laid left its own footprint uncovered")
+      run = owners[start..].find_where(owner => owner != above) else (owners.size - start)
+      if above != below { areas.get_or_insert(above, 0) += run }
+      start += run
     }
   }
 

@@ -3,7 +3,7 @@
 import ./pixels { Span, Window }
 
 // A run of uncovered pixels in a row, from `start` up to, but not including, `end`.
-data Gap { start: Int, end: Int }
+data Gap { start: u32, end: u32 }
 
 // The gaps let a shape pass over covered ground without reading its pixels.
 type Row { owners: List<u32?>, gaps: List<Gap> }
@@ -11,7 +11,11 @@ type Row { owners: List<u32?>, gaps: List<Gap> }
 pub type Ground { pub readonly window: Window, rows: List<Row>, pub readonly covered_area: Int }
 
 pub fn Ground.new(window: Window) -> Ground {
-  row = Row { owners: List.filled(window.width, none), gaps: [Gap { start: 0, end: window.width }] }
+  row = Row {
+    owners: List.filled(window.width, none),
+    gaps: [Gap { start: 0, end: u32(window.width) }],
+  }
+
   Ground { window, rows: List.filled(window.height, row), covered_area: 0 }
 }
 
@@ -55,7 +59,12 @@ fn Row.slip_under(edit self, span: Span, owner: u32, edit won: List<Span>) -> In
   var past = first, area = 0
   while past < @gaps.size and @gaps[past].start < span.end {
     gap = @gaps[past]
-    piece = Span { y: span.y, start: max(gap.start, span.start), end: min(gap.end, span.end) }
+    piece = Span {
+      y: span.y,
+      start: max(Int(gap.start), span.start),
+      end: min(Int(gap.end), span.end),
+    }
+
     @owners[piece.start..piece.end].fill(owner)
     won.push(piece)
     area += piece.size()
@@ -66,11 +75,19 @@ fn Row.slip_under(edit self, span: Span, owner: u32, edit won: List<Span>) -> In
   area
 }
 
-// Replaces the gaps that a span meets with whatever sticks out at either end of it.
+// Replaces the gaps that a span meets with whatever sticks out at either end of it. The later gaps
+// move only if the number of gaps changes.
 fn cut_out(edit gaps: List<Gap>, first: Int, past: Int, span: Span) {
-  left = Gap { start: gaps[first].start, end: span.start }
-  right = Gap { start: span.end, end: gaps[past - 1].end }
-  gaps.remove_range(first, past)
-  if right.start < right.end { gaps.insert(first, right) }
-  if left.start < left.end { gaps.insert(first, left) }
+  (start, end) = (u32(span.start), u32(span.end))
+  keeps_left = gaps[first].start < start
+  keeps_right = end < gaps[past - 1].end
+  if keeps_left and keeps_right and first + 1 == past {
+    gaps.insert(past, Gap { start: end, end: gaps[first].end })
+    gaps[first].end = start
+    return
+  }
+
+  if keeps_left { gaps[first].end = start }
+  if keeps_right { gaps[past - 1].start = end }
+  gaps.remove_range(first + Int(keeps_left), past - Int(keeps_right))
 }

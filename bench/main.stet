@@ -1,0 +1,29 @@
+// Times the covering of a 4K window with several sorts of shape.
+
+import math { tau }
+import random
+
+import fallen { Kind, Outline, Pile, Sizes, Window }
+
+fn star(points: Int) -> Outline {
+  Outline.polygon(List.filled_by(2 * points, i => {
+    angle = tau * F64(i) / F64(2 * points)
+    radius = if i % 2 == 0 { 1.0 } else { 0.6 }
+    (radius * angle.cos(), radius * angle.sin())
+  }))
+}
+
+fn time(title: Str, outline: Outline, sizes: Sizes) {
+  start = Clock.monotonic()
+  var pile = Pile<u8>(Window(3840, 2160)), rng = random.new(1)
+  pile.cover([Kind { outline, payload: 0, sizes }], edit rng)
+  elapsed = Clock.monotonic() - start
+  Console.print("{title}: {pile.layers.size} kept and {pile.hidden_count} hidden in {elapsed}")
+}
+
+fn main() {
+  time("discs of 2 to 500", Outline.disc(), Sizes { smallest: 2.0, largest: 500.0, falloff: 3.0 })
+  time("stars of 4 to 500", star(5), Sizes { smallest: 4.0, largest: 500.0, falloff: 3.0 })
+  time("burrs of 20 to 60", star(32), Sizes { smallest: 20.0, largest: 60.0 })
+  time("stars of 3 to 6", star(5), Sizes { smallest: 3.0, largest: 6.0 })
+}
