@@ -1,16 +1,23 @@
 // Keeps the owner of each pixel, and the spans that are still uncovered.
 
-import ./pixels { Span, Window }
+import ./pixels { Span, Window, has_pixel }
 
 // A run of uncovered pixels in a row, from `start` up to, but not including, `end`.
 data Gap { start: u32, end: u32 }
 
 // The gaps let a shape pass over covered ground without reading its pixels.
 type Row { owners: List<u32?>, gaps: List<Gap> }
+  claim are_in_order(@gaps) and every gap in @gaps { gap.end <= @owners.size }
+  claim every x, owner in @owners { (owner is none) == is_in_gap(@gaps, x) }
 
 pub type Ground { pub readonly window: Window, rows: List<Row>, pub readonly covered_area: Int }
+  claim @rows.size == @window.height and every row in @rows { row.owners.size == @window.width }
+  claim @covered_area == @rows.sum(row => owned_count(row.owners))
 
 pub fn Ground.new(window: Window) -> Ground {
+  claim result.window == window and result.covered_area == 0
+  claim every x: Int, y: Int { result.owner(x, y) is none }
+
   row = Row {
     owners: List.filled(window.width, none),
     gaps: [Gap { start: 0, end: u32(window.width) }],
@@ -45,6 +52,17 @@ pub fn Ground.uncovered(self) -> List<Span> {
 
 // Gives an owner the uncovered pixels of a footprint, and returns them in the footprint's order.
 pub fn Ground.slip_under(edit self, footprint: [Span], owner: u32) -> List<Span> {
+  require footprint.all(span => @window.holds(span))
+  claim @window == old @window
+  claim every span in result { span.start < span.end }
+  claim every x: Int, y: Int {
+    has_pixel(result, x, y) == (has_pixel(footprint, x, y) and (old self).owner(x, y) is none)
+  }
+
+  claim every x: Int, y: Int {
+    @owner(x, y) == if has_pixel(result, x, y) { some(owner) } else { (old self).owner(x, y) }
+  }
+
   var won = List<Span>()
   for span in footprint {
     @covered_area += @rows[span.y].slip_under(span, owner, edit won)
@@ -55,9 +73,40 @@ pub fn Ground.slip_under(edit self, footprint: [Span], owner: u32) -> List<Span>
 
 // Returns how many pixels the owner won, and adds their spans to `won`.
 fn Row.slip_under(edit self, span: Span, owner: u32, edit won: List<Span>) -> Int {
+  proved require 0 <= span.start < span.end <= @owners.size
+  claim @owners.size == old @owners.size
+  claim every x, before in old @owners {
+    @owners[x] == if before is none and span.start <= x < span.end { some(owner) } else { before }
+  }
+
+  claim result == owned_count(@owners) - owned_count(old @owners)
+  claim every piece in won { piece.start < piece.end or (old won).has(piece) }
+  claim every x: Int, y: Int {
+    has_pixel(won, x, y)
+      == (has_pixel(old won, x, y) or (span.has(x, y) and (old @owners)[x] is none))
+  }
+
   first = @gaps.partition_point(gap => gap.end <= span.start)
+  prove every i, gap in @gaps { (gap.end <= span.start) == (i < first) }
   var past = first, area = 0
+  spec var done = span.start
   while past < @gaps.size and @gaps[past].start < span.end {
+    invariant first <= past <= @gaps.size and @owners.size == old @owners.size
+    invariant every i in 0..past { @gaps[i].start < span.end }
+    invariant done
+      == if past == first { span.start } else { min(Int(@gaps[past - 1].end), span.end) }
+    invariant every x, before in old @owners {
+      @owners[x] == if before is none and span.start <= x < done { some(owner) } else { before }
+    }
+
+    invariant area == owned_count(@owners) - owned_count(old @owners)
+    invariant every piece in won { piece.start < piece.end or (old won).has(piece) }
+    invariant every x: Int, y: Int {
+      has_pixel(won, x, y)
+        == (has_pixel(old won, x, y)
+          or (y == span.y and span.start <= x < done and (old @owners)[x] is none))
+    }
+
     gap = @gaps[past]
     piece = Span {
       y: span.y,
@@ -65,12 +114,25 @@ fn Row.slip_under(edit self, span: Span, owner: u32, edit won: List<Span>) -> In
       end: min(Int(gap.end), span.end),
     }
 
+    prove done <= piece.start < piece.end
+    prove every x in done..piece.start { not is_in_gap(@gaps, x) }
+    prove every x in piece.start..piece.end { is_in_gap(@gaps, x) }
+    prove every x in piece.start..piece.end { @owners[x] is none }
+    spec owners_before = @owners
     @owners[piece.start..piece.end].fill(owner)
+    proof count_filled(owners_before, @owners, piece.start, piece.end)
+    spec won_before = won
     won.push(piece)
+    prove every x: Int, y: Int {
+      has_pixel(won, x, y) == (has_pixel(won_before, x, y) or piece.has(x, y))
+    }
+
+    spec done = piece.end
     area += piece.size()
     past += 1
   }
 
+  prove every x in done..span.end { not is_in_gap(@gaps, x) }
   if first < past { cut_out(edit @gaps, first, past, span) }
   area
 }
@@ -78,6 +140,18 @@ fn Row.slip_under(edit self, span: Span, owner: u32, edit won: List<Span>) -> In
 // Replaces the gaps that a span meets with whatever sticks out at either end of it. The later gaps
 // move only if the number of gaps changes.
 fn cut_out(edit gaps: List<Gap>, first: Int, past: Int, span: Span) {
+  proved require 0 <= first < past <= gaps.size and span.start < span.end
+  proved require are_in_order(gaps)
+  proved require every i, gap in gaps {
+    (gap.end <= span.start) == (i < first) and (gap.start >= span.end) == (i >= past)
+  }
+
+  claim are_in_order(gaps)
+  claim every gap in gaps { gap.end <= (old gaps)[old gaps.size - 1].end }
+  claim every x: Int {
+    is_in_gap(gaps, x) == (is_in_gap(old gaps, x) and not (span.start <= x < span.end))
+  }
+
   (start, end) = (u32(span.start), u32(span.end))
   keeps_left = gaps[first].start < start
   keeps_right = end < gaps[past - 1].end
@@ -90,4 +164,34 @@ fn cut_out(edit gaps: List<Gap>, first: Int, past: Int, span: Span) {
   if keeps_left { gaps[first].end = start }
   if keeps_right { gaps[past - 1].start = end }
   gaps.remove_range(first + Int(keeps_left), past - Int(keeps_right))
+}
+
+spec fn are_in_order(gaps: [Gap]) -> Bool {
+  (every gap in gaps { gap.start < gap.end }) and every j in 0..gaps.size {
+    every i in 0..j { gaps[i].end < gaps[j].start }
+  }
+}
+
+spec fn is_in_gap(gaps: [Gap], x: Int) -> Bool {
+  any gap in gaps { gap.start <= x < gap.end }
+}
+
+spec fn owned_count(owners: [u32?]) -> Int { owners.count(owner => owner is not none) }
+
+proof fn count_filled(before: [u32?], after: [u32?], start: Int, end: Int) {
+  require after.size == before.size, 0 <= start <= end <= before.size
+  require every x in 0..before.size {
+    if start <= x < end {
+      before[x] is none and after[x] is not none
+    } else {
+      after[x] == before[x]
+    }
+  }
+
+  claim owned_count(after) == owned_count(before) + end - start
+
+  prove before == before[..start] + before[start..end] + before[end..]
+  prove after == before[..start] + after[start..end] + before[end..]
+  prove owned_count(before[start..end]) == 0
+  prove owned_count(after[start..end]) == end - start
 }

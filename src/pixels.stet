@@ -15,7 +15,18 @@ pub fn Window.new(width: Int, height: Int) -> Window fails Problem {
 
 pub fn Window.area(self) -> Int { @width * @height }
 
+// Says whether a span has some pixels, all of which are in the window.
+internal fn Window.holds(self, span: Span) -> Bool {
+  0 <= span.y < @height and 0 <= span.start < span.end <= @width
+}
+
 // The pixels of row y from `start` up to, but not including, `end`.
 pub data Span { y: Int, start: Int, end: Int }
 
 pub fn Span.size(self) -> Int { @end - @start }
+
+pub spec fn Span.has(self, x: Int, y: Int) -> Bool { y == @y and @start <= x < @end }
+
+pub spec fn has_pixel(spans: [Span], x: Int, y: Int) -> Bool {
+  any span in spans { span.has(x, y) }
+}
