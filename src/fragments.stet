@@ -1,18 +1,26 @@
 // Sorts the visible spans of a shape into connected pieces.
 
-import ./pixels { Span }
+import ./pixels { Span, has_pixel }
 
 // A piece of a shape whose pixels are joined side to side. Its spans are in reading order.
 pub data Fragment { spans: List<Span> }
 
 pub fn Fragment.area(self) -> Int { @spans.sum(span => span.size()) }
 
+pub spec fn shows(fragments: [Fragment], x: Int, y: Int) -> Bool {
+  any fragment in fragments { has_pixel(fragment.spans, x, y) }
+}
+
 // The spans have to be in reading order, with a pixel or more between any two in a row. The
 // fragments come in the order of their first pixels.
 pub fn split(spans: [Span]) -> List<Fragment> {
+  claim every x: Int, y: Int { shows(result, x, y) == has_pixel(spans, x, y) }
+
   links = link_neighbors(spans)
   var fragments = List<Fragment>(), fragment_of = List<Int>()
   for i, span in spans {
+    invariant every x: Int, y: Int { shows(fragments, x, y) == has_pixel(spans[..i], x, y) }
+
     if links[i] == i {
       fragment_of.push(fragments.size)
       fragments.push(Fragment { spans: [] })

@@ -3,11 +3,11 @@
 import random { Rng }
 
 import ./covers { Cover }
-import ./fragments { Fragment }
+import ./fragments { Fragment, shows }
 import ./geometry { Placement }
 import ./ground { Ground }
 import ./outline { Outline }
-import ./pixels { Span, Window }
+import ./pixels { Span, Window, has_pixel }
 import ./problem { Problem }
 import ./rain { Kind, Rain }
 
@@ -36,8 +36,22 @@ pub type Pile<T: Owned + Copy> {
   // The shapes that were over none of the window's pixels.
   pub readonly missed_count: Int = 0,
 }
+  // Every owner is a layer, and a layer's fragments have exactly the pixels that it owns.
+  claim every x: Int, y: Int {
+    if @ground.owner(x, y) is some(index) { index < @layers.size }
+  }
+  claim every index, layer in @layers {
+    every x: Int, y: Int {
+      shows(layer.fragments, x, y) == (@ground.owner(x, y) is some(owner) and owner == index)
+    }
+  }
 
-pub fn Pile.new(window: Window) -> Pile<T> { Pile { ground: Ground(window) } }
+pub fn Pile.new(window: Window) -> Pile<T> {
+  claim result.window() == window and result.drop_count() == 0
+  claim every x: Int, y: Int { result.owner(x, y) is none }
+
+  Pile { ground: Ground(window) }
+}
 
 pub fn Pile.window(self) -> Window { @ground.window }
 
@@ -66,6 +80,40 @@ pub fn Pile.place(
   placement: Placement,
   payload: T,
 ) -> ignorable Outcome fails Problem {
+  claim @extends(old self)
+  claim if fails { identical(self, old self) }
+
+  // The shape gets the pixels under it that nobody had, and is kept exactly if there are any.
+  claim if succeeds {
+    spec under = outline.footprint(placement, @window())
+    every x: Int, y: Int {
+      if has_pixel(under, x, y) and (old self).owner(x, y) is none {
+        result is :kept(index) and @owner(x, y) == index
+      } else {
+        @owner(x, y) == (old self).owner(x, y)
+      }
+    }
+  }
+
+  claim if succeeds {
+    (result is :missed) == outline.footprint(placement, @window()).is_empty()
+  }
+
+  claim if succeeds and result is :kept(index) {
+    index == old @layers.size and any x: Int, y: Int { @owner(x, y) == index }
+  }
+
+  claim if succeeds and result is :kept(index) {
+    spec layer = @layers[index]
+    identical((layer.outline, layer.placement, layer.payload), (outline, placement, payload))
+  }
+
+  claim if succeeds {
+    @layers.size == old @layers.size + Int(result is :kept(_))
+      and @hidden_count == old @hidden_count + Int(result is :hidden)
+      and @missed_count == old @missed_count + Int(result is :missed)
+  }
+
   footprint = outline.footprint(placement, @ground.window)
   if footprint.is_empty() {
     @missed_count += 1
@@ -88,6 +136,8 @@ pub fn Pile.place(
     covered_by,
   })
 
+  prove has_pixel(visible, visible[0].start, visible[0].y)
+  prove @owner(visible[0].start, visible[0].y) == index
   :kept(index)
 }
 
@@ -103,10 +153,16 @@ pub fn Pile.cover(
   coverage: F64 = 1.0,
   max_drops: Size? = none,
 ) fails Problem {
+  claim @extends(old self)
+  claim if succeeds { @coverage() >= coverage }
+  claim if (old self).coverage() >= coverage { identical(self, old self) }
+
   if not (0.0 <= coverage <= 1.0) { fail :bad_coverage }
   rain = Rain(kinds, @ground.window)
   var drops = 0
   while @coverage() < coverage {
+    invariant @extends(old self)
+
     if drops == max_drops { fail :out_of_drops }
     drop = rain.next(edit rng)
     kind = kinds[drop.kind]
@@ -114,3 +170,16 @@ pub fn Pile.cover(
     drops += 1
   }
 }
+
+// Says that every pixel that had an owner in an earlier pile still has it, and that the earlier
+// layers are as they were.
+pub spec fn Pile.extends(self, earlier: Pile<T>) -> Bool {
+  @window() == earlier.window()
+    and (every x: Int, y: Int {
+      earlier.owner(x, y) is none or @owner(x, y) == earlier.owner(x, y)
+    })
+    and @layers.size >= earlier.layers.size
+    and every index, layer in earlier.layers { identical(@layers[index], layer) }
+}
+
+pub spec fn Pile.drop_count(self) -> Int { @layers.size + @hidden_count + @missed_count }
