@@ -2,7 +2,7 @@
 
 import random { Rng }
 
-import ./covers { Cover }
+import ./covers { Cover, is_seen_in, names }
 import ./fragments { Fragment, shows }
 import ./geometry { Placement }
 import ./ground { Ground }
@@ -106,6 +106,14 @@ pub fn Pile.place(
   claim if succeeds and result is :kept(index) {
     spec layer = @layers[index]
     identical((layer.outline, layer.placement, layer.payload), (outline, placement, payload))
+  }
+
+  // It's covered by exactly the layers that owned some pixel under it.
+  claim if succeeds and result is :kept(index) {
+    spec under = outline.footprint(placement, @window())
+    every above: u32 {
+      names(@layers[index].covered_by, above) == is_seen_in(old @ground, under, above)
+    }
   }
 
   claim if succeeds {
