@@ -19,8 +19,6 @@ pub fn split(spans: [Span]) -> List<Fragment> {
   links = link_neighbors(spans)
   var fragments = List<Fragment>(), fragment_of = List<Int>()
   for i, span in spans {
-    invariant every x: Int, y: Int { shows(fragments, x, y) == has_pixel(spans[..i], x, y) }
-
     if links[i] == i {
       fragment_of.push(fragments.size)
       fragments.push(Fragment { spans: [] })

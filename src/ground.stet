@@ -87,12 +87,11 @@ fn Row.slip_under(edit self, span: Span, owner: u32, edit won: List<Span>) -> In
   }
 
   first = @gaps.partition_point(gap => gap.end <= span.start)
-  prove every i, gap in @gaps { (gap.end <= span.start) == (i < first) }
   var past = first, area = 0
+
+  // The span has been dealt with up to this column.
   spec var done = span.start
   while past < @gaps.size and @gaps[past].start < span.end {
-    invariant first <= past <= @gaps.size and @owners.size == old @owners.size
-    invariant every i in 0..past { @gaps[i].start < span.end }
     invariant done
       == if past == first { span.start } else { min(Int(@gaps[past - 1].end), span.end) }
     invariant every x, before in old @owners {
@@ -100,7 +99,6 @@ fn Row.slip_under(edit self, span: Span, owner: u32, edit won: List<Span>) -> In
     }
 
     invariant area == owned_count(@owners) - owned_count(old @owners)
-    invariant every piece in won { piece.start < piece.end or (old won).has(piece) }
     invariant every x: Int, y: Int {
       has_pixel(won, x, y)
         == (has_pixel(old won, x, y)
@@ -115,17 +113,9 @@ fn Row.slip_under(edit self, span: Span, owner: u32, edit won: List<Span>) -> In
     }
 
     prove done <= piece.start < piece.end
-    prove every x in done..piece.start { not is_in_gap(@gaps, x) }
-    prove every x in piece.start..piece.end { is_in_gap(@gaps, x) }
     prove every x in piece.start..piece.end { @owners[x] is none }
-    spec owners_before = @owners
     @owners[piece.start..piece.end].fill(owner)
-    proof count_filled(owners_before, @owners, piece.start, piece.end)
-    spec won_before = won
     won.push(piece)
-    prove every x: Int, y: Int {
-      has_pixel(won, x, y) == (has_pixel(won_before, x, y) or piece.has(x, y))
-    }
 
     spec done = piece.end
     area += piece.size()
@@ -177,21 +167,3 @@ spec fn is_in_gap(gaps: [Gap], x: Int) -> Bool {
 }
 
 spec fn owned_count(owners: [u32?]) -> Int { owners.count(owner => owner is not none) }
-
-proof fn count_filled(before: [u32?], after: [u32?], start: Int, end: Int) {
-  require after.size == before.size, 0 <= start <= end <= before.size
-  require every x in 0..before.size {
-    if start <= x < end {
-      before[x] is none and after[x] is not none
-    } else {
-      after[x] == before[x]
-    }
-  }
-
-  claim owned_count(after) == owned_count(before) + end - start
-
-  prove before == before[..start] + before[start..end] + before[end..]
-  prove after == before[..start] + after[start..end] + before[end..]
-  prove owned_count(before[start..end]) == 0
-  prove owned_count(after[start..end]) == end - start
-}

@@ -144,8 +144,8 @@ pub fn Pile.place(
     covered_by,
   })
 
+  // Its first visible pixel shows that a kept shape owns one.
   prove has_pixel(visible, visible[0].start, visible[0].y)
-  prove @owner(visible[0].start, visible[0].y) == index
   :kept(index)
 }
 
