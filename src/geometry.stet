@@ -7,10 +7,17 @@ pub data Point { x: F64, y: F64 }
 pub data Placement { x: F64, y: F64, size: F64 = 1.0, angle: F64 = 0.0 }
 
 // Returns where some of an outline's points land in the window.
-pub fn Placement.to_window(self, points: [Point]) -> List<Point> {
+internal fn Placement.to_window(self, points: [Point]) -> List<Point> {
   cos = @size * @angle.cos_full_range()
   sin = @size * @angle.sin_full_range()
   points.map(p => Point { x: @x + (p.x * cos - p.y * sin), y: @y + (p.x * sin + p.y * cos) })
+}
+
+// Returns the point of the outline that lands at a pixel's center, as for looking up a texture.
+pub fn Placement.to_outline(self, x: Int, y: Int) -> Point {
+  (cos, sin) = (@angle.cos_full_range(), @angle.sin_full_range())
+  (dx, dy) = (F64(x) + 0.5 - @x, F64(y) + 0.5 - @y)
+  Point { x: (dx * cos + dy * sin) / @size, y: (dy * cos - dx * sin) / @size }
 }
 
 // A side of a polygon. Its ends are in order of height, so that two polygons that share a side

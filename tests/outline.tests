@@ -132,6 +132,10 @@ test "a turned and scaled rectangle has the pixels that lie within its sides" (s
 
   outline = Outline.polygon([(-1.0, 0.0), (3.0, 0.0), (3.0, 1.0), (-1.0, 1.0)])
   expect pixels_of(outline.footprint(placement, window)) == expected
+  expect expected == pixels_where(window, (x, y) => {
+    point = placement.to_outline(x, y)
+    -1.0 < point.x < 3.0 and 0.0 < point.y < 1.0
+  })
 }
 
 test "a disc's size is its radius" {
