@@ -1,0 +1,34 @@
+// Covers windows of a real size, and compares each with what a painter makes of its layers.
+
+import random
+
+import fallen { Kind, Outline, Pile, Sizes, Window }
+
+fn check(window: Window) {
+  arrow = Outline.polygon([(1.0, 0.0), (-0.8, 0.7), (-0.3, 0.0), (-0.8, -0.7)])
+  sizes = Sizes { smallest: 4.0, largest: 300.0, falloff: 3.0 }
+  kinds = [arrow, Outline.disc()].map(outline => Kind { outline, payload: true, sizes })
+  var pile = Pile<Bool>(window), rng = random.new(1)
+  pile.cover(kinds, edit rng)
+
+  var painted: List<u32?> = List.filled(window.area(), none)
+  for index, layer in reverse pile.layers {
+    footprint = layer.outline.footprint(layer.placement, window)
+    for span in footprint {
+      row = span.y * window.width
+      painted[row + span.start..row + span.end].fill(u32(index))
+    }
+
+    accounted = layer.visible_area() + layer.covered_by.sum(cover => cover.area)
+    if accounted != footprint.sum(span => span.size()) { panic("a layer's areas don't add up") }
+  }
+
+  if painted.has(none) { panic("some ground still shows") }
+  if painted != pile.owners() { panic("a pixel doesn't belong to its topmost shape") }
+}
+
+fn main() {
+  check(Window(3840, 2160))
+  check(Window(100_000, 8))
+  check(Window(8, 100_000))
+}
