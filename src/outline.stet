@@ -36,23 +36,25 @@ pub fn Outline.of_rings(corners: [List<(F64, F64)>]) -> Outline fails Problem {
   Outline { form: :rings(Frozen.of(rings)), reach }
 }
 
-// Looks for some width in each band between two heights that have corners. A signed area wouldn't
+// Looks for some area in each band between two heights that have corners. A signed area wouldn't
 // do, since a bow tie's halves cancel.
 fn has_area(rings: [List<Point>], reach: F64) -> Bool {
   edges =
     rings.flat_map(ring => ring_edges(ring.map(p => Point { x: p.x / reach, y: p.y / reach })))
   heights = edges.flat_map(edge => [edge.top.y, edge.bottom.y]).sorted_by(y => y)
   for i in 1..heights.size {
+    band = heights[i] - heights[i - 1]
+
     // This is the golden section, as a symmetric outline may be pinched in the middle.
-    y = heights[i - 1] + (heights[i] - heights[i - 1]) * 0.381966011250105
-    if heights[i] - heights[i - 1] > rounding and width_at(edges, y) > rounding { return true }
+    y = heights[i - 1] + band * 0.381966011250105
+    if band > 0.0 and band * width_at(edges, y) > least_area { return true }
   }
 
   false
 }
 
-// In an outline whose reach is 1, a length below this may be nothing but rounding error.
-const rounding = 1e-12
+// In an outline whose reach is 1, an area below this may be nothing but rounding error.
+const least_area = 1e-14
 
 fn width_at(edges: [Edge], y: F64) -> F64 {
   crossed = edges.filter(edge => edge.top.y <= y < edge.bottom.y)

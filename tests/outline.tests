@@ -44,6 +44,7 @@ test "an outline with no area is refused" {
   expect Outline.polygon([(0.0, 0.0), (0.0, 0.0), (0.0, 0.0)]) fails :no_area
   expect Outline.polygon([(0.0, 0.0), (1.0, 1.0)]) fails :no_area
   expect Outline.polygon([(0.1, 0.3), (0.2, 0.6), (0.7, 2.1)]) fails :no_area
+  expect Outline.polygon([(0.0, 0.3), (1.0, 0.30000001), (3.0, 0.30000003)]) fails :no_area
   expect Outline.of_rings([square(1.0), square(1.0)]) fails :no_area
 }
 
