@@ -47,7 +47,8 @@ pub type Pile<T: Owned + Copy> {
   }
 
 pub fn Pile.new(window: Window) -> Pile<T> {
-  claim result.window() == window and result.drop_count() == 0
+  claim result.window() == window and result.layers.is_empty()
+  claim result.hidden_count == 0 and result.missed_count == 0
   claim every x: Int, y: Int { result.owner(x, y) is none }
 
   Pile { ground: Ground(window) }
@@ -189,5 +190,3 @@ pub spec fn Pile.extends(self, earlier: Pile<T>) -> Bool {
     and @layers.size >= earlier.layers.size
     and every index, layer in earlier.layers { identical(@layers[index], layer) }
 }
-
-pub spec fn Pile.drop_count(self) -> Int { @layers.size + @hidden_count + @missed_count }
