@@ -22,3 +22,11 @@
   the shape that reaches the goal tends to be one that lands well inside. With shapes that reach up to
   6 pixels, stopping at half leaves a corner bare 48% of the time in a 10 by 10 window and the middle
   44%. At 40 by 40 they're within one point.
+- A pixel whose center is exactly on a polygon's left or top side is inside it, and one on its right
+  or bottom side isn't. So polygons that share a side have no crack or overlap between them.
+- An outline that encloses no area is refused, since it could never cover anything. So is one whose
+  area is lost in rounding, at about 10^-14 of its reach squared.
+- A shape may reach at most 10^12 pixels from its center, beyond which floats can't place its edges
+  well.
+- Weights and sizes describe the shapes that fall on a patch of floor. Large shapes reach a window
+  from farther away, so more of them than that turn up among its layers.
