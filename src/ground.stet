@@ -113,6 +113,8 @@ fn Row.slip_under(edit self, span: Span, owner: u32, edit won: List<Span>) -> In
     }
 
     prove done <= piece.start < piece.end
+
+    // The piece lies within a gap, so filling it takes nothing from an earlier owner.
     prove every x in piece.start..piece.end { @owners[x] is none }
     @owners[piece.start..piece.end].fill(owner)
     won.push(piece)
