@@ -24,6 +24,8 @@
   44%. At 40 by 40 they're within one point.
 - A pixel whose center is exactly on a polygon's left or top side is inside it, and one on its right
   or bottom side isn't. So polygons that share a side have no crack or overlap between them.
+- A pixel whose center is exactly on the left half of a disc's rim is inside it. One on the right half,
+  or at the very top or bottom, isn't.
 - An outline that encloses no area is refused, since it could never cover anything. So is one whose
   area is lost in rounding, at about 10^-14 of its reach squared.
 - A shape may reach at most 10^12 pixels from its center, beyond which floats can't place its edges

@@ -2,6 +2,7 @@ import math { pi, tau }
 import random
 
 import fallen { Outline, Placement, Window }
+import ./exact { is_in_rings }
 import ./pictures { draw, pixels_of, pixels_where }
 
 const origin = Placement { x: 0.0, y: 0.0 }
@@ -24,6 +25,24 @@ test "a center on a left or top side is inside, and one on a right or bottom sid
 test "a ring inside another is a hole" {
   outline = Outline.of_rings([square(2.0), square(1.0)])
   expect picture(outline, Placement { x: 2.0, y: 2.0 }, 4, 4) == "#### #..# #..# ####"
+}
+
+test "each of several nested rings flips inside and outside, in any order" (seed: u32) {
+  var rng = random.new(seed), rings = List.filled_by(5, i => square(F64(i + 1)))
+  rng.shuffle(edit rings)
+  expect picture(Outline.of_rings(rings), Placement { x: 5.0, y: 0.5 }, 10, 1) == "#.#.##.#.#"
+}
+
+test "rings that enclose nothing don't affect the others" {
+  nothing: List<List<(F64, F64)>> = [[], [(0.5, 0.5)], [(-3.0, -3.0), (3.0, 3.0)]]
+  outline = Outline.of_rings(each(nothing + [square(1.0)], [square(1.0)] + nothing))
+  expect picture(outline, Placement { x: 1.0, y: 1.0 }, 3, 3) == "##. ##. ..."
+}
+
+test "the reach is the distance to the farthest corner of any ring" {
+  var rings = List.filled(4, square(1.0))
+  rings[each(0..4)][each(0..4)] = each((3.0, 4.0), (-4.0, 3.0), (0.0, -5.0), (-5.0, 0.0))
+  expect Outline.of_rings(rings).reach == 5.0
 }
 
 test "a positive angle turns a shape clockwise" {
@@ -57,6 +76,7 @@ test "a bow tie, a sliver and an outline in odd units all have area" {
 test "numbers that aren't finite are refused" {
   bad = each(F64.nan(), F64.infinity(), -F64.infinity())
   expect Outline.polygon([(0.0, 0.0), (1.0, 0.0), (bad, 1.0)]) fails :bad_point
+  expect Outline.of_rings([square(1.0), square(2.0), [(1.0, bad)]]) fails :bad_point
 
   placement = each(
     Placement { ..origin, x: bad },
@@ -73,22 +93,19 @@ test "a size has to be positive, and within reach" {
   expect picture(Outline.polygon(square(1.0)), placement, 1, 1) fails :bad_placement
 }
 
+test "a shape may reach 10^12 pixels, and no more" {
+  triangle = Outline.polygon([(4.0, 0.0), (-1.0, 1.0), (-1.0, -1.0)])
+  (outline, size) = each((Outline.disc(), 1e12), (triangle, 2.5e11))
+  expect picture(outline, Placement { ..origin, size }, 2, 1) == "##"
+
+  too_large = Placement { ..origin, size: size.nextafter(F64.infinity()) }
+  expect picture(outline, too_large, 2, 1) fails :bad_placement
+}
+
 test "a window has from 1 to 2^32 - 1 pixels" {
   expect Window(65_537, 65_535).area() == (1 << 32) - 1
   (width, height) = each((0, 1), (1, 0), (-1, -1), (65_536, 65_536), (Int.max_value(), 2))
   expect Window(width, height) fails :bad_window
-}
-
-// The even-odd rule in whole numbers, with no rounding: counts the sides at or left of a point.
-fn is_inside(ring: [(Int, Int)], x: Int, y: Int) -> Bool {
-  var inside = false
-  for i, (ax, ay) in ring {
-    (bx, by) = ring[(i + 1) % ring.size]
-    side = ((x - ax) * (by - ay) - (y - ay) * (bx - ax)) * (by - ay).sign()
-    if (ay <= y) != (by <= y) and side >= 0 { inside = not inside }
-  }
-
-  inside
 }
 
 // Corners on half pixels put many centers exactly on a side or a corner.
@@ -100,7 +117,7 @@ test "a footprint agrees with exact arithmetic, even on ties" (seed: u32) {
   })
 
   window = Window(10, 8)
-  expected = pixels_where(window, (x, y) => is_inside(halves, 2 * x + 1, 2 * y + 1))
+  expected = pixels_where(window, (x, y) => is_in_rings([halves], 2 * x + 1, 2 * y + 1))
   outline = Outline.polygon(halves.map(((x, y)) => (F64(x) / 2.0, F64(y) / 2.0))) catch e {
     expect e is :no_area and expected.is_empty()
     return
@@ -150,4 +167,22 @@ test "a disc has the pixels whose centers are within its radius" (seed: u32) {
   window = Window(12, 11)
   expected = pixels_where(window, (i, j) => (F64(i) + 0.5 - x).hypot(F64(j) + 0.5 - y) < size)
   expect pixels_of(Outline.disc().footprint(Placement { x, y, size }, window)) == expected
+}
+
+// Twelve centers are exactly on this rim.
+test "a center on the left half of a disc's rim is inside, and one elsewhere on it isn't" {
+  rows = picture(Outline.disc(), Placement { x: 5.5, y: 5.5, size: 5.0 }, 11, 11).split(' ').list()
+  expect rows == [
+    "...........",
+    "..######...",
+    ".########..",
+    ".#########.",
+    ".#########.",
+    "##########.",
+    ".#########.",
+    ".#########.",
+    ".########..",
+    "..######...",
+    "...........",
+  ]
 }
