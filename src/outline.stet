@@ -45,9 +45,11 @@ fn has_area(rings: [List<Point>], reach: F64) -> Bool {
   for i in 1..heights.size {
     band = heights[i] - heights[i - 1]
 
-    // This is the golden section, as a symmetric outline may be pinched in the middle.
-    y = heights[i - 1] + band * 0.381966011250105
-    if band > 0.0 and band * width_at(edges, y) > least_area { return true }
+    // A bow tie can be pinched at any one height, so this tries two that no symmetry relates.
+    for share in [0.381966011250105, 0.707106781186548] {
+      y = heights[i - 1] + band * share
+      if band > 0.0 and band * width_at(edges, y) > least_area { return true }
+    }
   }
 
   false

@@ -73,6 +73,21 @@ test "a bow tie, a sliver and an outline in odd units all have area" {
   expect Outline.polygon(square(each(1e-300, 1e300))) succeeds
 }
 
+// A regular pentagon's diagonals cross at the golden section.
+test "a bow tie has area wherever it's pinched" {
+  (half, height) = (0.8090169943749475, 0.9510565162951535)
+  expect Outline.polygon([(-0.5, 0.0), (0.5, 0.0), (-half, height), (half, height)]) succeeds
+
+  top = F64(each(1..100))
+  bottom = 100.0 - top
+  expect Outline.polygon([(-top, 0.0), (top, 0.0), (-bottom, 50.0), (bottom, 50.0)]) succeeds
+}
+
+test "an area is lost in rounding at about 10^-14 of the reach squared" {
+  expect Outline.polygon([(0.0, 0.0), (1.0, 0.0), (1.0, 1e-13)]) succeeds
+  expect Outline.polygon([(0.0, 0.0), (1.0, 0.0), (1.0, 1e-15)]) fails :no_area
+}
+
 test "numbers that aren't finite are refused" {
   bad = each(F64.nan(), F64.infinity(), -F64.infinity())
   expect Outline.polygon([(0.0, 0.0), (1.0, 0.0), (bad, 1.0)]) fails :bad_point
