@@ -1,3 +1,5 @@
+import /tests/chance { is_likely }
+
 fn discs(smallest: F64, largest: F64, falloff: F64 = 0.0, weight: F64 = 1.0) -> Kind<Int> {
   Kind { outline: Outline.disc(), payload: 0, sizes: Sizes { smallest, largest, falloff }, weight }
 }
@@ -6,12 +8,6 @@ fn drops(kinds: [Kind<Int>], window: Window, count: Int) -> List<Drop> {
   rain = Rain(kinds, window)
   var rng = random.new(1)
   List.filled_by(count, _ => rain.next(edit rng))
-}
-
-// Allows four standard deviations around the count that a chance leads us to expect.
-fn is_likely(count: Int, trials: Int, chance: F64) -> Bool {
-  mean = F64(trials) * chance
-  F64(count).is_near(mean, 4.0 * (mean * (1.0 - chance)).sqrt())
 }
 
 test "a corner, an edge and the middle each get the shapes that an endless floor would" {

@@ -1,0 +1,133 @@
+// Checks by statistics what `cover` drops, as a user would see it.
+
+import math { tau }
+import random { Rng }
+
+import fallen { Angles, Kind, Layer, Outline, Pile, Placement, Sizes, Window }
+import ./chance { is_likely }
+import ./pictures { pixels_of }
+
+// Returns the layers that come of dropping shapes one at a time, each on bare ground.
+fn lone_layers(kinds: [Kind<Int>], window: Window, drops: Int) -> List<Layer<Int>> {
+  var rng = random.new(1), layers = List<Layer<Int>>()
+  for _ in 0..drops {
+    var pile = Pile<Int>(window)
+    pile.cover(kinds, edit rng, max_drops: 1) catch :out_of_drops {}
+    layers.extend(pile.layers)
+  }
+
+  layers
+}
+
+const dot = Kind {
+  outline: Outline.disc(),
+  payload: 0,
+  sizes: Sizes { smallest: 1.0, largest: 2.0 },
+}
+
+test "by default a kind has a full turn, a weight of 1 and sizes that are equally likely" {
+  expect dot.angles == Angles { least: 0.0, most: tau } and Angles {} == dot.angles
+  expect dot.weight == 1.0 and dot.sizes.falloff == 0.0
+}
+
+test "each kind's angles are spread evenly over its own range" {
+  ranges = [(1.0, 1.5), (0.0, tau), (-9.0, -2.0), (20.0, 40.0)]
+  kinds = List.filled_by(ranges.size, i => {
+    Kind { ..dot, payload: i, angles: Angles { least: ranges[i].0, most: ranges[i].1 } }
+  })
+
+  layers = lone_layers(kinds, Window(4, 4), 8000)
+  for i, (least, most) in ranges {
+    shares = layers
+      .filter(layer => layer.payload == i)
+      .map(layer => (layer.placement.angle - least) / (most - least))
+    expect shares.size > 1000 and shares.all(share => 0.0 <= share <= 1.0)
+    for fifth in 0..5 {
+      count = shares.count(share => (5.0 * share).floor() == F64(fifth))
+      expect is_likely(count, shares.size, 0.2)
+    }
+  }
+}
+
+test "a range of one angle and one size gives exactly those" {
+  sizes = Sizes { smallest: 3.0, largest: 3.0 }
+  kind = Kind { ..dot, sizes, angles: Angles { least: 0.7, most: 0.7 } }
+  layers = lone_layers([kind], Window(4, 4), 20)
+  expect not layers.is_empty()
+  expect layers.all(layer => layer.placement.size == 3.0 and layer.placement.angle == 0.7)
+}
+
+fn box(left: F64, top: F64, right: F64, bottom: F64) -> List<(F64, F64)> {
+  [(left, top), (right, top), (right, bottom), (left, bottom)]
+}
+
+// Most of this outline's area is in its last ring, which is far from its center.
+fn islands() -> Outline {
+  Outline.of_rings([box(-0.5, -0.5, 0.5, 0.5), box(0.0, 1.0, 1.0, 2.0), box(2.0, -1.5, 4.0, 1.5)])
+}
+
+test "every pixel is as likely to be covered, even by a ring that's far off center" {
+  angles = each(Angles {}, Angles { most: 0.0 }, Angles { least: 4.0, most: 5.0 })
+  window = Window(5, 3)
+  var hits = Map<(Int, Int), Int>()
+  for layer in lone_layers([Kind { ..dot, outline: islands(), angles }], window, 20_000) {
+    for pixel in pixels_of(layer.fragments.flat_map(piece => piece.spans)) { hits.increment(pixel) }
+  }
+
+  total = hits.values().sum()
+  expect hits.size == window.area() and total > 10_000
+  expect hits.all((_, count) => is_likely(count, total, 1.0 / F64(window.area())))
+}
+
+fn between(edit rng: Rng, low: F64, high: F64) -> F64 { low + (high - low) * rng.float() }
+
+// The model drops shapes evenly on a floor that's wider than any of them, with no use of a reach,
+// and keeps those that are over some pixel. Its kinds' falloffs are 0.
+fn landed_on_floor(kinds: [Kind<Int>], window: Window, count: Int) -> List<(Int, Placement)> {
+  var rng = random.new(2), landed = List<(Int, Placement)>()
+  weights = kinds.map(kind => kind.weight)
+  while landed.size < count {
+    kind = kinds[rng.weighted(weights) else panic("the kinds have weights")]
+    placement = Placement {
+      x: between(edit rng, -9.0, F64(window.width) + 9.0),
+      y: between(edit rng, -9.0, F64(window.height) + 9.0),
+      size: between(edit rng, kind.sizes.smallest, kind.sizes.largest),
+      angle: between(edit rng, kind.angles.least, kind.angles.most),
+    }
+
+    if not kind.outline.footprint(placement, window).is_empty() {
+      landed.push((kind.payload, placement))
+    }
+  }
+
+  landed
+}
+
+// Counting all the traits together shows if one of them depends on another.
+fn tally(landed: [(Int, Placement)]) -> Map<(Int, Bool, Bool, Int, Int), Int> {
+  var counts = Map<(Int, Bool, Bool, Int, Int), Int>()
+  for (kind, Placement { x, y, size, angle }) in landed {
+    (column, row) = (Int(x > 1.0) + Int(x > 6.0), Int(y > 0.0) + Int(y > 3.0))
+    counts.increment((kind, size > 1.3, angle > 3.0, column, row))
+  }
+
+  counts
+}
+
+test "shapes land in the same mix of kinds, sizes, angles and places as on a wide floor" {
+  kinds = [
+    Kind { ..dot, sizes: Sizes { smallest: 0.5, largest: 3.0 }, weight: 2.0 },
+    Kind { outline: islands(), payload: 1, sizes: Sizes { smallest: 0.5, largest: 2.0 } },
+    Kind { ..dot, payload: 2, angles: Angles { least: 2.5, most: 4.0 }, weight: 3.0 },
+  ]
+
+  window = Window(7, 3)
+  layers = lone_layers(kinds, window, 30_000)
+  actual = tally(layers.map(layer => (layer.payload, layer.placement)))
+  expected = tally(landed_on_floor(kinds, window, layers.size))
+  expect layers.size > 10_000
+  for traits in actual.keys() + expected.keys() {
+    (a, b) = (F64(actual.get(traits) else 0), F64(expected.get(traits) else 0))
+    expect a.is_near(b, 4.0 * (a + b).sqrt())
+  }
+}
