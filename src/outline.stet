@@ -26,6 +26,18 @@ pub fn Outline.polygon(corners: [(F64, F64)]) -> Outline fails Problem {
 // Makes an outline from several polygons. A point is inside it if it's inside an odd number of
 // them, so a ring within another is a hole.
 pub fn Outline.of_rings(corners: [List<(F64, F64)>]) -> Outline fails Problem {
+  claim if succeeds {
+    every ring in corners { every corner in ring { corner.0.hypot(corner.1) <= result.reach } }
+  }
+  claim if succeeds {
+    any ring in corners { any corner in ring { corner.0.hypot(corner.1) == result.reach } }
+  }
+  claim if succeeds {
+    result.form is :rings(rings) and rings.size == corners.size and every i, ring in corners {
+      rings[i].size == ring.size and every j, corner in ring { identical((rings[i][j].x, rings[i][j].y), corner) }
+    }
+  }
+
   rings = corners.map(ring => ring.map(((x, y)) => Point { x, y }))
   distances = rings.flat_map(ring => ring.map(point => point.x.hypot(point.y)))
   if not distances.all(distance => distance.is_finite()) { fail :bad_point }
