@@ -27,14 +27,21 @@ pub fn Outline.polygon(corners: [(F64, F64)]) -> Outline fails Problem {
 // them, so a ring within another is a hole.
 pub fn Outline.of_rings(corners: [List<(F64, F64)>]) -> Outline fails Problem {
   claim if succeeds {
-    every ring in corners { every corner in ring { corner.0.hypot(corner.1) <= result.reach } }
+    every ring in corners {
+      every corner in ring { corner.0.hypot(corner.1) <= result.reach }
+    }
   }
+
   claim if succeeds {
-    any ring in corners { any corner in ring { corner.0.hypot(corner.1) == result.reach } }
+    any ring in corners {
+      any corner in ring { corner.0.hypot(corner.1) == result.reach }
+    }
   }
+
   claim if succeeds {
     result.form is :rings(rings) and rings.size == corners.size and every i, ring in corners {
-      rings[i].size == ring.size and every j, corner in ring { identical((rings[i][j].x, rings[i][j].y), corner) }
+      rings[i].size == ring.size
+        and every j, corner in ring { identical((rings[i][j].x, rings[i][j].y), corner) }
     }
   }
 

@@ -9,7 +9,7 @@ import ./ground { Ground }
 import ./outline { Outline }
 import ./pixels { Span, Window, has_pixel }
 import ./problem { Problem }
-import ./rain { Kind, Rain }
+import ./rain { Kind, Rain, fits }
 
 // A shape that can be seen, at least in part.
 pub data Layer<T: Owned> {
@@ -165,6 +165,31 @@ pub fn Pile.cover(
   claim @extends(old self)
   claim if succeeds { @coverage() >= coverage }
   claim if (old self).coverage() >= coverage { identical(self, old self) }
+  claim (fails :bad_coverage) == not (0.0 <= coverage <= 1.0)
+  claim if Pile.place.calls.size == 0 { identical(self, old self) }
+
+  // A shape only falls while too little is covered, and it's placed just as it was drawn.
+  claim before Pile<T>.place(pile, _, _, _) { pile.coverage() < coverage }
+  claim before Pile<T>.place(_, outline, placement, payload) {
+    last Rain.next returned drawn
+      and 0 <= drawn.kind < kinds.size
+      and identical(placement, drawn.placement)
+      and identical((outline, payload), (kinds[drawn.kind].outline, kinds[drawn.kind].payload))
+  }
+
+  claim before Pile<T>.place(_, outline, placement, payload) {
+    any kind in kinds {
+      kind.weight > 0.0
+        and identical((outline, payload), (kind.outline, kind.payload))
+        and fits(placement, kind.sizes, kind.angles)
+    }
+  }
+
+  claim Pile.place.calls.size == Rain.next.calls.size
+  claim if max_drops is some(limit) { Pile.place.calls.size <= limit }
+  claim if fails :out_of_drops {
+    Pile.place.calls.size == max_drops and @coverage() < coverage
+  }
 
   if not (0.0 <= coverage <= 1.0) { fail :bad_coverage }
   rain = Rain(kinds, @ground.window)

@@ -40,15 +40,35 @@ pub type Rain { window: Window, sources: List<Source>, totals: List<F64> }
 pub data Drop { kind: Int, placement: Placement }
 
 pub fn Rain.new<T: Owned>(kinds: [Kind<T>], window: Window) -> Rain fails Problem {
+  claim succeeds
+    == ((every kind in kinds { kind.is_valid() }) and any kind in kinds { kind.weight > 0.0 })
+  claim if succeeds {
+    result.window == window and every source in result.sources { source.is_from(kinds) }
+  }
+
+  claim if succeeds {
+    every index, kind in kinds { kind.weight <= 0.0 or has_kind(result.sources, index) }
+  }
+
   (width, height) = (F64(window.width), F64(window.height))
   box_terms = [(width * height, 0.0), (2.0 * (width + height), 1.0), (4.0, 2.0)]
   var sources = List<Source>(), log_chances = List<F64>()
   for index, kind in kinds {
+    invariant every i in 0..index { kinds[i].is_valid() }
+    invariant log_chances.size == sources.size
+    invariant every source in sources { source.is_from(kinds) and source.kind < index }
+    invariant every i in 0..index { kinds[i].weight <= 0.0 or has_kind(sources, i) }
+    invariant sources.is_empty() or any i in 0..index { kinds[i].weight > 0.0 }
+
     check(kind, index)
     if kind.weight == 0.0 { continue }
 
     reach = kind.outline.reach
-    for (factor, power) in box_terms {
+    spec before = sources
+    for term, (factor, power) in box_terms {
+      invariant before.is_prefix_of(sources) and sources.size == before.size + term
+      invariant every k in before.size..sources.size { sources[k].kind == index }
+
       sources.push(Source {
         kind: index,
         reach,
@@ -59,6 +79,9 @@ pub fn Rain.new<T: Owned>(kinds: [Kind<T>], window: Window) -> Rain fails Proble
       log_mean_area = factor.ln() + power * reach.ln() + kind.sizes.log_mean(power)
       log_chances.push(kind.weight.ln() + log_mean_area)
     }
+
+    prove sources[before.size].kind == index
+    prove every i in 0..index { not has_kind(before, i) or has_kind(sources, i) }
   }
 
   // The chances are measured against the greatest, so that their total can't overflow.
@@ -72,7 +95,29 @@ pub fn Rain.new<T: Owned>(kinds: [Kind<T>], window: Window) -> Rain fails Proble
   Rain { window, sources, totals }
 }
 
+spec fn Kind.is_valid(self) -> Bool {
+  @sizes.is_valid()
+    and @outline.allows_size(@sizes.largest)
+    and @angles.least <= @angles.most
+    and (@angles.most - @angles.least).is_finite()
+    and 0.0 <= @weight < F64.infinity()
+}
+
+spec fn Source.is_from<T: Owned>(self, kinds: [Kind<T>]) -> Bool {
+  if not (0 <= @kind < kinds.size) { return false }
+  kind = kinds[@kind]
+  kind.weight > 0.0
+    and identical((@reach, @angles), (kind.outline.reach, kind.angles))
+    and identical((@sizes.smallest, @sizes.largest), (kind.sizes.smallest, kind.sizes.largest))
+}
+
+spec fn has_kind(sources: [Source], kind: Int) -> Bool {
+  any source in sources { source.kind == kind }
+}
+
 fn check<T: Owned>(kind: Kind<T>, index: Int) fails Problem {
+  claim succeeds == kind.is_valid()
+
   if not kind.sizes.is_valid() or not kind.outline.allows_size(kind.sizes.largest) {
     fail :bad_sizes(index)
   }
@@ -83,6 +128,10 @@ fn check<T: Owned>(kind: Kind<T>, index: Int) fails Problem {
 }
 
 pub fn Rain.next(self, edit rng: Rng) -> Drop {
+  claim any source in @sources {
+    source.kind == result.kind and fits(result.placement, source.sizes, source.angles)
+  }
+
   mark = rng.float() * @totals[@totals.size - 1]
   source = @sources[@totals.partition_point(total => total <= mark)]
   size = source.sizes.pick(rng.float())
@@ -93,4 +142,22 @@ pub fn Rain.next(self, edit rng: Rng) -> Drop {
   Drop { kind: source.kind, placement: Placement { x, y, size, angle } }
 }
 
-fn between(edit rng: Rng, low: F64, high: F64) -> F64 { low + rng.float() * (high - low) }
+// A size that isn't a number is left to `Pile.place`, which refuses it.
+pub spec fn fits(placement: Placement, sizes: Sizes, angles: Angles) -> Bool {
+  (if sizes.smallest <= sizes.largest {
+    not (placement.size < sizes.smallest or placement.size > sizes.largest)
+  } else {
+    true
+  }) and is_between(placement.angle, angles.least, angles.most)
+}
+
+// The prover needs a range and a margin to follow rounding.
+spec fn is_between(value: F64, low: F64, high: F64) -> Bool {
+  if -1e6 <= low <= high <= 1e6 { low <= value <= high + 1e-9 } else { true }
+}
+
+fn between(edit rng: Rng, low: F64, high: F64) -> F64 {
+  claim is_between(result, low, high)
+
+  low + rng.float() * (high - low)
+}

@@ -83,11 +83,37 @@ test "weights at the ends of a float's range keep their ratio" {
   expect is_likely(drops(kinds, Window(99, 99), 2000).count(drop => drop.kind == 0), 2000, 0.25)
 }
 
+// `cover` would fail partway through if `footprint` refused a drop.
+test "every drop can be placed, even at the ends of what a kind allows" {
+  (half, smallest, largest) =
+    each((1.0, 5e-324, 7e11), (1.0, 7e11, 7e11), (1e-300, 1.0, 1e308), (1e300, 5e-324, 7e-289))
+  kind = Kind {
+    outline: Outline.polygon([(-half, -half), (half, -half), (0.0, half)]),
+    payload: 0,
+    sizes: Sizes { smallest, largest, falloff: each(-1e300, 0.0, 1.0, 3.0, 1e300) },
+    angles: each(
+      Angles { least: -8e307, most: 8e307 },
+      Angles { least: 1e292, most: F64.max_value() },
+    ),
+  }
+
+  window = Window(3, 2)
+  for drop in drops([kind], window, 50) {
+    expect kind.outline.footprint(drop.placement, window) succeeds
+    expect smallest <= drop.placement.size <= largest
+    expect kind.angles.least <= drop.placement.angle <= kind.angles.most
+  }
+}
+
 test "a bad kind is named" {
   good = discs(1.0, 2.0)
   window = Window(1, 1)
   expect Rain([good, discs(2.0, 1.0)], window) fails :bad_sizes(1)
   expect Rain([good, discs(2.0, 2e12)], window) fails :bad_sizes(1)
+
+  long = Outline.polygon([(4.0, 0.0), (0.0, 1.0), (0.0, -1.0)])
+  expect Rain([Kind { ..discs(1.0, 3e11), outline: long }], window) fails :bad_sizes(0)
+  expect Rain([good, discs(2.0, 1.0, weight: 0.0)], window) fails :bad_sizes(1)
 
   bad = each(-1.0, F64.nan(), F64.infinity())
   expect Rain([Kind { ..good, angles: Angles { most: bad } }], window) fails :bad_angles(0)

@@ -18,6 +18,8 @@ fn Sizes.steepness(self) -> F64 { (1.0 - @falloff) * @log_width() }
 
 // Turns a uniform random number, which is at least 0 and less than 1, into a size.
 internal fn Sizes.pick(self, uniform: F64) -> F64 {
+  claim if @smallest <= @largest { result.is_nan() or @smallest <= result <= @largest }
+
   decay = @steepness().abs()
   from_likely_end = if decay == 0.0 {
     uniform
