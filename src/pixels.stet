@@ -15,6 +15,8 @@ pub fn Window.new(width: Int, height: Int) -> Window fails Problem {
 
 pub fn Window.area(self) -> Int { @width * @height }
 
+pub spec fn Window.has(self, x: Int, y: Int) -> Bool { 0 <= x < @width and 0 <= y < @height }
+
 // Says whether a span has some pixels, all of which are in the window.
 internal fn Window.holds(self, span: Span) -> Bool {
   0 <= span.y < @height and 0 <= span.start < span.end <= @width
@@ -29,4 +31,15 @@ pub spec fn Span.has(self, x: Int, y: Int) -> Bool { y == @y and @start <= x < @
 
 pub spec fn has_pixel(spans: [Span], x: Int, y: Int) -> Bool {
   any span in spans { span.has(x, y) }
+}
+
+// Says that some spans are in reading order, that none is empty, and that no two touch in a row.
+pub spec fn are_in_reading_order(spans: [Span]) -> Bool {
+  (every span in spans { span.start < span.end }) and every j in 0..spans.size {
+    every i in 0..j { spans[i].is_before(spans[j]) }
+  }
+}
+
+pub spec fn Span.is_before(self, other: Span) -> Bool {
+  @y < other.y or (@y == other.y and @end < other.start)
 }

@@ -1,34 +1,107 @@
 // Finds the pixels that a shape is over, which are those whose centers are inside it.
 
+part proofs/raster
+
 import ./geometry { Edge, Point }
-import ./pixels { Span, Window }
+import ./pixels { Span, Window, are_in_reading_order, has_pixel }
 
 // Returns the pixels inside some closed rings of edges, by the even-odd rule, in reading order.
 pub fn polygon_spans(edges: [Edge], window: Window) -> List<Span> {
+  claim are_in_reading_order(result)
+  claim every x: Int, y: Int {
+    has_pixel(result, x, y) == (window.has(x, y) and is_in_polygon(edges, x, y))
+  }
+
   crossed = edges.map(edge => rows_between(edge.top.y, edge.bottom.y, window))
+  prove are_rows_of(crossed, edges, window)
   first_row = crossed.min_by(rows => rows.start)?.start else return []
   end_row = crossed.max_by(rows => rows.end)?.end else return []
 
-  // This is a counting sort of the crossings by row. Each row's cursor starts where its crossings
-  // begin in `columns`, and so finishes where they end.
-  var cursors = List.filled(end_row - first_row, 0), total = 0
-  for rows in crossed {
-    for y in rows.start..rows.end { cursors[y - first_row] += 1 }
+  prove every rows in crossed { first_row <= rows.start and rows.end <= end_row }
+  prove 0 <= first_row and end_row <= window.height
+  prove every x: Int, y: Int {
+    first_row <= y < end_row or not (window.has(x, y) and is_in_polygon(edges, x, y))
+  } by {
+    prove if window.has(x, y) and not (first_row <= y < end_row) {
+      every i, edge in edges { not crossed[i].has(y) and not passes_left_of(edge, x, y) }
+    }
   }
 
-  for edit cursor in cursors { (cursor, total) = (total, total + cursor) }
+  // This is a counting sort of the crossings by row. Each row's cursor starts where its crossings
+  // begin in `columns`, and so finishes where they end.
+  var cursors = count_by_row(crossed, first_row, end_row)
+  spec counts = cursors
+  prove every r, count in counts { count == crossings(edges, first_row + r, window).size } by {
+    count_crossings(crossed, edges, first_row + r, window)
+  }
 
+  total = replace_with_starts(edit cursors)
+  spec starts = cursors
   var columns = List.filled(total, 0)
   for i, edge in edges {
+    invariant cursors.size == starts.size and columns.size == total
+    invariant every r, start in starts {
+      is_run(columns, start, cursors[r], crossings(edges[..i], first_row + r, window))
+    }
+
+    prove every r, count in counts {
+      crossings(edges[..i + 1], first_row + r, window).size <= count
+    } by {
+      crossings_grow(edges, i + 1, first_row + r, window)
+    }
+
+    prove every r in 0..starts.size {
+      crossings(edges[..i + 1], first_row + r, window)
+        == crossings(edges[..i], first_row + r, window) + crossing(edge, first_row + r, window)
+    } by {
+      one_more_edge(edges, i, first_row + r, window)
+    }
+
     for y in crossed[i].start..crossed[i].end {
+      invariant cursors.size == starts.size and columns.size == total
+      invariant every r, start in starts {
+        if first_row + r < y {
+          is_run(columns, start, cursors[r], crossings(edges[..i + 1], first_row + r, window))
+        } else {
+          is_run(columns, start, cursors[r], crossings(edges[..i], first_row + r, window))
+        }
+      }
+
+      prove every r, start in starts { start <= cursors[r] <= start + counts[r] }
+      prove cursors[y - first_row] < starts[y - first_row] + counts[y - first_row]
       columns[cursors[y - first_row]] = first_pixel_from(edge.x_at(F64(y) + 0.5), window.width)
       cursors[y - first_row] += 1
     }
   }
 
+  prove identical(edges[..edges.size], edges)
   var spans = List<Span>(), begin = 0
   spans.reserve(total / 2)
   for i, end in cursors {
+    invariant columns.size == total and (i == starts.size or begin == starts[i])
+    invariant every r in i..starts.size {
+      is_run(columns, starts[r], cursors[r], crossings(edges, first_row + r, window))
+    }
+
+    invariant are_in_reading_order(spans) and every span in spans { span.y < first_row + i }
+    invariant every x: Int, y: Int {
+      has_pixel(spans, x, y)
+        == (y < first_row + i and window.has(x, y) and is_in_polygon(edges, x, y))
+    }
+
+    prove columns[begin..end] == crossings(edges, first_row + i, window)
+    prove every x in 0..window.width {
+      (count_up_to(columns[begin..end], x) % 2 == 1)
+        == (window.has(x, first_row + i) and is_in_polygon(edges, x, first_row + i))
+    } by {
+      count_left(edges, x, first_row + i, window)
+    }
+
+    prove every x: Int { x >= 0 or count_up_to(columns[begin..end], x) == 0 }
+    prove every x: Int {
+      x < window.width or count_up_to(columns[begin..end], x) == end - begin
+    }
+
     add_row(edit spans, first_row + i, edit columns[begin..end])
     begin = end
   }
@@ -36,25 +109,110 @@ pub fn polygon_spans(edges: [Edge], window: Window) -> List<Span> {
   spans
 }
 
+// Counts how many of the ranges have each row from `first_row` up to `end_row`.
+fn count_by_row(crossed: [Rows], first_row: Int, end_row: Int) -> List<Int> {
+  claim result.size == end_row - first_row
+  claim every r, count in result { count == crossed.count(rows => rows.has(first_row + r)) }
+
+  var counts = List.filled(end_row - first_row, 0)
+  for i, rows in crossed {
+    invariant counts.size == end_row - first_row
+    invariant every r, count in counts {
+      count == crossed[..i].count(each => each.has(first_row + r))
+    }
+
+    spec before = counts
+    for y in rows.start..rows.end {
+      invariant counts.size == before.size
+      invariant every r, count in counts {
+        count == before[r] + Int(rows.start <= first_row + r < y and rows.has(first_row + r))
+      }
+
+      counts[y - first_row] += 1
+    }
+  }
+
+  counts
+}
+
+// Replaces each count with the sum of those before it, and returns the sum of them all.
+fn replace_with_starts(edit counts: [Int]) -> Int {
+  proved require every count in counts { count >= 0 }
+  claim are_starts(counts, old counts, result)
+
+  var total = 0
+  for i in 0..counts.size {
+    invariant are_starts(counts[..i], (old counts)[..i], total)
+    invariant every r in i..counts.size { counts[r] == (old counts)[r] }
+
+    (counts[i], total) = (total, total + counts[i])
+  }
+
+  total
+}
+
 // Closed rings cross a row an even number of times, so its crossings pair up into spans.
 fn add_row(edit spans: List<Span>, y: Int, edit columns: [Int]) {
+  proved require are_in_reading_order(spans) and every span in spans { span.y < y }
+  claim are_in_reading_order(spans) and every span in spans { span.y <= y }
+  claim columns.size % 2 == 0
+  claim every px: Int, py: Int {
+    has_pixel(spans, px, py)
+      == (has_pixel(old spans, px, py) or (py == y and count_up_to(old columns, px) % 2 == 1))
+  }
+
   if columns.size == 2 {
     (left, right) = (min(columns[0], columns[1]), max(columns[0], columns[1]))
+    prove every px: Int {
+      count_up_to(columns, px) == Int(columns[0] <= px) + Int(columns[1] <= px)
+    }
+
     add_span(edit spans, Span { y, start: left, end: right })
     return
   }
 
   columns.sort()
-  for i in 0..columns.size by 2 {
-    add_span(edit spans, Span { y, start: columns[i], end: columns[i + 1] })
+  prove every px: Int { count_up_to(columns, px) == count_up_to(old columns, px) }
+  for pair in 0..(columns.size + 1) / 2 {
+    invariant 2 * pair <= columns.size
+    invariant are_in_reading_order(spans) and every span in spans {
+      span.y < y or (span.y == y and pair > 0 and span.end <= columns[2 * pair - 1])
+    }
+
+    invariant every px: Int, py: Int {
+      has_pixel(spans, px, py)
+        == (has_pixel(old spans, px, py)
+          or (py == y and count_up_to(columns[..2 * pair], px) % 2 == 1))
+    }
+
+    span = Span { y, start: columns[2 * pair], end: columns[2 * pair + 1] }
+    prove every px: Int {
+      (count_up_to(columns[..2 * pair + 2], px) % 2 == 1)
+        == (count_up_to(columns[..2 * pair], px) % 2 == 1 or span.has(px, y))
+    } by {
+      one_more_pair(columns, 2 * pair, px)
+    }
+
+    add_span(edit spans, span)
   }
 }
 
 pub fn disc_spans(center: Point, radius: F64, window: Window) -> List<Span> {
+  claim are_in_reading_order(result)
+  claim every x: Int, y: Int {
+    has_pixel(result, x, y) == (window.has(x, y) and is_in_disc(center, radius, x, y))
+  }
+
   var spans = List<Span>()
   rows = rows_between(center.y - radius, center.y + radius, window)
   spans.reserve(rows.end - rows.start)
   for y in rows.start..rows.end {
+    invariant are_in_reading_order(spans) and every span in spans { span.y < y }
+    invariant every px: Int, py: Int {
+      has_pixel(spans, px, py)
+        == (py < y and window.has(px, py) and is_in_disc(center, radius, px, py))
+    }
+
     rise = (F64(y) + 0.5 - center.y).abs()
     if rise >= radius { continue }
     half_width = ((radius - rise) * (radius + rise)).sqrt()
@@ -68,6 +226,20 @@ pub fn disc_spans(center: Point, radius: F64, window: Window) -> List<Span> {
 
 // Adds a span unless it's empty, and joins it to the last one if they touch.
 fn add_span(edit spans: List<Span>, span: Span) {
+  proved require are_in_reading_order(spans)
+  proved require every earlier in spans {
+    earlier.y < span.y or (earlier.y == span.y and earlier.end <= span.start)
+  }
+
+  claim are_in_reading_order(spans)
+  claim every each in spans {
+    (old spans).has(each) or (each.y == span.y and each.end == span.end)
+  }
+
+  claim every x: Int, y: Int {
+    has_pixel(spans, x, y) == (has_pixel(old spans, x, y) or span.has(x, y))
+  }
+
   if span.start >= span.end { return }
   if edit spans.last() is some(last) and last.y == span.y and last.end == span.start {
     last.end = span.end
@@ -85,5 +257,40 @@ fn rows_between(top: F64, bottom: F64, window: Window) -> Rows {
 
 // Returns the first of `count` pixels whose center is at or past a position, or `count` if none is.
 fn first_pixel_from(position: F64, count: Size) -> Int {
-  (position - 0.5).ceil().to_int_clamped(0, count)
+  require count < 1 << 32
+  claim 0 <= result <= count
+  claim every pixel in 0..count { (pixel < result) == is_before(pixel, position) }
+
+  // This rounds up without `ceil`, which the prover can't follow.
+  index = position - 0.5
+  if not (index > 0.0) { return 0 }
+  if index >= F64(count) { return count }
+  below = index.to_int_clamped()
+  below + Int(F64(below) < index)
+}
+
+// Says that the center of a column or a row comes before a position.
+spec fn is_before(pixel: Int, position: F64) -> Bool { F64(pixel) < position - 0.5 }
+
+// Says that the center of a column or a row is at or past `from`, and before `to`.
+spec fn is_within(pixel: Int, from: F64, to: F64) -> Bool {
+  not is_before(pixel, from) and is_before(pixel, to)
+}
+
+// A pixel is in a disc if its center is on the chord that runs along the middle of its row.
+pub spec fn is_in_disc(center: Point, radius: F64, x: Int, y: Int) -> Bool {
+  rise = (F64(y) + 0.5 - center.y).abs()
+  half_chord = ((radius - rise) * (radius + rise)).sqrt()
+  is_within(y, center.y - radius, center.y + radius)
+    and not (rise >= radius)
+    and is_within(x, center.x - half_chord, center.x + half_chord)
+}
+
+// A pixel is in a polygon if an odd number of edges cross its row at or left of its center.
+pub spec fn is_in_polygon(edges: [Edge], x: Int, y: Int) -> Bool {
+  edges.count(edge => passes_left_of(edge, x, y)) % 2 == 1
+}
+
+pub spec fn passes_left_of(edge: Edge, x: Int, y: Int) -> Bool {
+  is_within(y, edge.top.y, edge.bottom.y) and not is_before(x, edge.x_at(F64(y) + 0.5))
 }

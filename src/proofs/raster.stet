@@ -1,0 +1,98 @@
+// The terms and lemmas that show why sorting a polygon's crossings finds its pixels.
+
+part of raster
+
+spec fn Rows.has(self, y: Int) -> Bool { @start <= y < @end }
+
+spec fn crosses(edge: Edge, y: Int, window: Window) -> Bool {
+  0 <= y < window.height and is_within(y, edge.top.y, edge.bottom.y)
+}
+
+spec fn are_rows_of(crossed: [Rows], edges: [Edge], window: Window) -> Bool {
+  crossed.size == edges.size and every i, rows in crossed {
+    every y: Int { rows.has(y) == crosses(edges[i], y, window) }
+  }
+}
+
+// The column at which an edge crosses a row, if it does.
+spec fn crossing(edge: Edge, y: Int, window: Window) -> [Int] {
+  if crosses(edge, y, window) {
+    [first_pixel_from(edge.x_at(F64(y) + 0.5), window.width)]
+  } else {
+    []
+  }
+}
+
+// The columns at which some edges cross a row, in the edges' order.
+spec fn crossings(edges: [Edge], y: Int, window: Window) -> [Int] {
+  claim every column in result { 0 <= column <= window.width }
+
+  last = edges.last() else return []
+  crossings(edges[..edges.size - 1], y, window) + crossing(last, y, window)
+}
+
+spec fn count_up_to(columns: [Int], x: Int) -> Int { columns.count(column => column <= x) }
+
+// Says that the columns from `start` up to `end` are those of `run`.
+spec fn is_run(columns: [Int], start: Int, end: Int, run: [Int]) -> Bool {
+  0 <= start
+    and end == start + run.size
+    and end <= columns.size
+    and every k in start..end { columns[k] == run[k - start] }
+}
+
+// Says that runs of these counts, at these starts, lie end to end from 0 up to `total`.
+spec fn are_starts(starts: [Int], counts: [Int], total: Int) -> Bool {
+  starts.size == counts.size
+    and (if starts.is_empty() {
+      total == 0
+    } else {
+      starts[0] == 0 and total == starts[starts.size - 1] + counts[starts.size - 1]
+    })
+    and (every r in 1..starts.size { starts[r] == starts[r - 1] + counts[r - 1] })
+    and (every r, start in starts { 0 <= start and start + counts[r] <= total })
+    and every b in 0..starts.size {
+      every a in 0..b { starts[a] + counts[a] <= starts[b] }
+    }
+}
+
+proof fn one_more_edge(edges: [Edge], i: Int, y: Int, window: Window) {
+  require 0 <= i < edges.size
+  claim crossings(edges[..i + 1], y, window)
+    == crossings(edges[..i], y, window) + crossing(edges[i], y, window)
+}
+
+proof fn crossings_grow(edges: [Edge], count: Int, y: Int, window: Window) {
+  require 0 <= count <= edges.size
+  claim crossings(edges[..count], y, window).size <= crossings(edges, y, window).size
+
+  if count < edges.size { crossings_grow(edges[..edges.size - 1], count, y, window) }
+}
+
+proof fn count_crossings(crossed: [Rows], edges: [Edge], y: Int, window: Window) {
+  require crossed.size == edges.size,
+    every i, rows in crossed { rows.has(y) == crosses(edges[i], y, window) }
+  claim crossed.count(rows => rows.has(y)) == crossings(edges, y, window).size
+
+  if edges.size > 0 {
+    count_crossings(crossed[..edges.size - 1], edges[..edges.size - 1], y, window)
+  }
+}
+
+proof fn count_left(edges: [Edge], x: Int, y: Int, window: Window) {
+  require window.has(x, y)
+  claim count_up_to(crossings(edges, y, window), x)
+    == edges.count(edge => passes_left_of(edge, x, y))
+
+  if edges.size > 0 { count_left(edges[..edges.size - 1], x, y, window) }
+}
+
+proof fn one_more_pair(columns: [Int], at: Int, x: Int) {
+  require 0 <= at, at + 2 <= columns.size, at % 2 == 0
+  require every j in 0..columns.size {
+    every i in 0..j { columns[i] <= columns[j] }
+  }
+
+  claim (count_up_to(columns[..at + 2], x) % 2 == 1)
+    == (count_up_to(columns[..at], x) % 2 == 1 or columns[at] <= x < columns[at + 1])
+}
