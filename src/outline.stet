@@ -1,7 +1,7 @@
 // The form of a shape, before it's given a place, a size and an angle.
 
-import ./geometry { Edge, Placement, Point, ring_edges }
-import ./pixels { Span, Window }
+import ./geometry { Edge, Placement, Point, ring_edges, sides }
+import ./pixels { Span, Window, are_in_reading_order, has_pixel }
 import ./problem { Problem }
 import ./raster
 
@@ -91,12 +91,40 @@ internal fn Outline.allows_size(self, size: F64) -> Bool {
 
 // Returns all the window's pixels that the shape is over, hidden or not, in reading order.
 pub fn Outline.footprint(self, placement: Placement, window: Window) -> List<Span> fails Problem {
+  claim succeeds == @allows(placement)
+  claim if succeeds { are_in_reading_order(result) }
+  claim if succeeds {
+    every x: Int, y: Int {
+      has_pixel(result, x, y) == (window.has(x, y) and @is_over(placement, x, y))
+    }
+  }
+
   is_finite = placement.x.is_finite() and placement.y.is_finite() and placement.angle.is_finite()
   if not is_finite or not @allows_size(placement.size) { fail :bad_placement }
   match @form {
     :disc => raster.disc_spans(Point { x: placement.x, y: placement.y }, placement.size, window)
     :rings(rings) => {
       raster.polygon_spans(rings.flat_map(ring => ring_edges(placement.to_window(ring))), window)
+    }
+  }
+}
+
+// Says that a placement is finite, and that the outline then reaches no more than 10^12 pixels.
+pub spec fn Outline.allows(self, placement: Placement) -> Bool {
+  placement.x.is_finite()
+    and placement.y.is_finite()
+    and placement.angle.is_finite()
+    and placement.size > 0.0
+    and placement.size * @reach <= 1e12
+}
+
+// Says that the center of a pixel is inside the shape.
+pub spec fn Outline.is_over(self, placement: Placement, x: Int, y: Int) -> Bool {
+  match @form {
+    :disc => raster.is_in_disc(Point { x: placement.x, y: placement.y }, placement.size, x, y)
+    :rings(rings) => {
+      edges = rings.flat_map(ring => sides(ring.map(corner => placement.landing(corner))))
+      raster.is_in_polygon(edges, x, y)
     }
   }
 }
