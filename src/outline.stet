@@ -120,6 +120,7 @@ pub spec fn Outline.allows(self, placement: Placement) -> Bool {
 
 // Says that the center of a pixel is inside the shape.
 pub spec fn Outline.is_over(self, placement: Placement, x: Int, y: Int) -> Bool {
+  opaque
   match @form {
     :disc => raster.is_in_disc(Point { x: placement.x, y: placement.y }, placement.size, x, y)
     :rings(rings) => {

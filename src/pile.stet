@@ -24,6 +24,8 @@ pub data Layer<T: Owned> {
 
 pub fn Layer.visible_area(self) -> Int { @fragments.sum(fragment => fragment.area()) }
 
+pub spec fn Layer.is_over(self, x: Int, y: Int) -> Bool { @outline.is_over(@placement, x, y) }
+
 // What became of a shape. A kept one comes with its index among the layers.
 pub type Outcome = kept(u32) | hidden | missed
 
@@ -45,6 +47,31 @@ pub type Pile<T: Owned + Copy> {
       shows(layer.fragments, x, y) == (@ground.owner(x, y) is some(owner) and owner == index)
     }
   }
+  // A pixel's owner is over it, and no layer that's over it is higher up.
+  claim every x: Int, y: Int {
+    if @ground.owner(x, y) is some(index) { index < @layers.size and @layers[index].is_over(x, y) }
+  }
+  claim every index, layer in @layers {
+    every x: Int, y: Int {
+      if @ground.window.has(x, y) and layer.is_over(x, y) {
+        @ground.owner(x, y) is some(owner) and owner <= index
+      }
+    }
+  }
+  // Every layer shows.
+  claim every layer in @layers {
+    any x: Int, y: Int { shows(layer.fragments, x, y) }
+  }
+  // A layer's covers name exactly the other layers that are seen over it.
+  claim every index, layer in @layers {
+    every above: u32 {
+      names(layer.covered_by, above) == (above != index and is_seen_over(@ground, above, layer))
+    }
+  }
+
+spec fn is_seen_over<T: Owned>(ground: Ground, above: u32, layer: Layer<T>) -> Bool {
+  any x: Int, y: Int { layer.is_over(x, y) and ground.owner(x, y) == above }
+}
 
 pub fn Pile.new(window: Window) -> Pile<T> {
   claim result.window() == window and result.layers.is_empty()
@@ -82,6 +109,7 @@ pub fn Pile.place(
   payload: T,
 ) -> ignorable Outcome fails Problem {
   claim @extends(old self)
+  claim succeeds == outline.allows(placement)
   claim if fails { identical(self, old self) }
 
   // The shape gets the pixels under it that nobody had, and is kept exactly if there are any.
@@ -144,6 +172,24 @@ pub fn Pile.place(
     fragments: fragments.split(visible),
     covered_by,
   })
+
+  spec added = @layers[index]
+  prove every x: Int, y: Int { @ground.owner(x, y) is none or @ground.window.has(x, y) }
+  prove every above: u32 {
+    is_seen_in(@ground, footprint, above) == is_seen_over(@ground, above, added)
+  } by {
+    seen_in_footprint(@ground, footprint, added, above)
+  }
+
+  prove every layer in old @layers {
+    every above: u32 {
+      is_seen_over(@ground, above, layer) == is_seen_over(old @ground, above, layer)
+    }
+  } by {
+    prove every x: Int, y: Int {
+      not layer.is_over(x, y) or @ground.owner(x, y) == (old @ground).owner(x, y)
+    }
+  }
 
   // Its first visible pixel shows that a kept shape owns one.
   prove has_pixel(visible, visible[0].start, visible[0].y)
@@ -214,4 +260,22 @@ pub spec fn Pile.extends(self, earlier: Pile<T>) -> Bool {
     })
     and @layers.size >= earlier.layers.size
     and every index, layer in earlier.layers { identical(@layers[index], layer) }
+}
+
+proof fn seen_in_footprint<T: Owned>(
+  ground: Ground,
+  footprint: [Span],
+  layer: Layer<T>,
+  above: u32,
+) {
+  require every x: Int, y: Int {
+    has_pixel(footprint, x, y) == (ground.window.has(x, y) and layer.is_over(x, y))
+  }
+
+  require every span in footprint { ground.window.holds(span) }
+  claim is_seen_in(ground, footprint, above) == is_seen_over(ground, above, layer)
+
+  prove every span in footprint {
+    every x in span.start..span.end { has_pixel(footprint, x, span.y) }
+  }
 }
