@@ -1,6 +1,6 @@
 // Keeps the owner of each pixel, and the spans that are still uncovered.
 
-import ./pixels { Span, Window, has_pixel }
+import ./pixels { Span, Window, are_in_reading_order, has_pixel }
 
 // A run of uncovered pixels in a row, from `start` up to, but not including, `end`.
 data Gap { start: u32, end: u32 }
@@ -35,16 +35,57 @@ pub fn Ground.owner(self, x: Int, y: Int) -> u32? {
 pub fn Ground.owners_in(self, span: Span) -> [u32?] { @rows[span.y].owners[span.start..span.end] }
 
 pub fn Ground.owners(self) -> List<u32?> {
+  claim @is_mapped_by(result)
+
   var owners = List<u32?>()
   owners.reserve_exact(@window.area())
-  for row in @rows { owners.extend(row.owners) }
+  for done, row in @rows {
+    invariant owners.size == done * @window.width
+    invariant every y in 0..done {
+      every x in 0..@window.width {
+        y * @window.width + x < owners.size and owners[y * @window.width + x] == @owner(x, y)
+      }
+    }
+
+    owners.extend(row.owners)
+  }
+
   owners
 }
 
+// Says that a list has the owner of each pixel, row by row.
+pub spec fn Ground.is_mapped_by(self, owners: [u32?]) -> Bool {
+  owners.size == @window.width * @window.height and every y in 0..@window.height {
+    every x in 0..@window.width { owners.get(y * @window.width + x) == some(@owner(x, y)) }
+  }
+}
+
 pub fn Ground.uncovered(self) -> List<Span> {
+  claim are_in_reading_order(result)
+  claim every x: Int, y: Int {
+    has_pixel(result, x, y) == (@window.has(x, y) and @owner(x, y) is none)
+  }
+
   var spans = List<Span>()
   for y, row in @rows {
-    for gap in row.gaps { spans.push(Span { y, start: gap.start, end: gap.end }) }
+    invariant are_in_reading_order(spans) and every span in spans { span.y < y }
+    invariant every px: Int, py: Int {
+      has_pixel(spans, px, py) == (py < y and @window.has(px, py) and @owner(px, py) is none)
+    }
+
+    spec above = spans
+    for i, gap in row.gaps {
+      invariant are_in_reading_order(spans) and every span in spans {
+        span.y < y or (span.y == y and i > 0 and span.end <= row.gaps[i - 1].end)
+      }
+
+      invariant every px: Int, py: Int {
+        has_pixel(spans, px, py)
+          == (has_pixel(above, px, py) or (py == y and is_in_gap(row.gaps[..i], px)))
+      }
+
+      spans.push(Span { y, start: gap.start, end: gap.end })
+    }
   }
 
   spans

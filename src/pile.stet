@@ -2,12 +2,12 @@
 
 import random { Rng }
 
-import ./covers { Cover, is_seen_in, names }
+import ./covers { Cover, are_topmost_first, area_owned, is_seen_in, names }
 import ./fragments { Fragment, shows }
 import ./geometry { Placement }
 import ./ground { Ground }
 import ./outline { Outline }
-import ./pixels { Span, Window, has_pixel }
+import ./pixels { Span, Window, are_in_reading_order, has_pixel }
 import ./problem { Problem }
 import ./rain { Kind, Rain, fits }
 
@@ -68,6 +68,10 @@ pub type Pile<T: Owned + Copy> {
       names(layer.covered_by, above) == (above != index and is_seen_over(@ground, above, layer))
     }
   }
+  // They're in order, with no layer named twice.
+  claim every index, layer in @layers {
+    are_topmost_first(layer.covered_by) and every cover in layer.covered_by { cover.below == index }
+  }
 
 spec fn is_seen_over<T: Owned>(ground: Ground, above: u32, layer: Layer<T>) -> Bool {
   any x: Int, y: Int { layer.is_over(x, y) and ground.owner(x, y) == above }
@@ -88,10 +92,21 @@ pub fn Pile.window(self) -> Window { @ground.window }
 pub fn Pile.owner(self, x: Int, y: Int) -> u32? { @ground.owner(x, y) }
 
 // Returns the whole map of owners, in which pixel (x, y) is at `y * width + x`.
-pub fn Pile.owners(self) -> List<u32?> { @ground.owners() }
+pub fn Pile.owners(self) -> List<u32?> {
+  claim @ground.is_mapped_by(result)
+
+  @ground.owners()
+}
 
 // Returns the ground that still shows, in reading order.
-pub fn Pile.uncovered(self) -> List<Span> { @ground.uncovered() }
+pub fn Pile.uncovered(self) -> List<Span> {
+  claim are_in_reading_order(result)
+  claim every x: Int, y: Int {
+    has_pixel(result, x, y) == (@window().has(x, y) and @owner(x, y) is none)
+  }
+
+  @ground.uncovered()
+}
 
 // Returns the record of which layers cover which, in order of `below` and then of `above`.
 pub fn Pile.covers(self) -> List<Cover> { @layers.flat_map(layer => layer.covered_by) }
@@ -135,6 +150,14 @@ pub fn Pile.place(
   claim if succeeds and result is :kept(index) {
     spec layer = @layers[index]
     identical((layer.outline, layer.placement, layer.payload), (outline, placement, payload))
+  }
+
+  // Each cover's area is the number of pixels under the shape that its layer owns.
+  claim if succeeds and result is :kept(index) {
+    spec under = outline.footprint(placement, @window())
+    every cover in @layers[index].covered_by {
+      cover.area == area_owned(@ground, under, cover.above)
+    }
   }
 
   // It's covered by exactly the layers that owned some pixel under it.
