@@ -1,6 +1,8 @@
 // Sorts the visible spans of a shape into connected pieces.
 
-import ./pixels { Span, has_pixel }
+part proofs/fragments
+
+import ./pixels { Span, are_in_reading_order, has_pixel }
 
 // A piece of a shape whose pixels are joined side to side. Its spans are in reading order.
 pub data Fragment { spans: List<Span> }
@@ -11,14 +13,64 @@ pub spec fn shows(fragments: [Fragment], x: Int, y: Int) -> Bool {
   any fragment in fragments { has_pixel(fragment.spans, x, y) }
 }
 
-// The spans have to be in reading order, with a pixel or more between any two in a row. The
-// fragments come in the order of their first pixels.
+// Says that two spans share a pixel, or that a pixel of one is side to side with one of the other.
+spec fn touches(a: Span, b: Span) -> Bool {
+  if a.y == b.y { return a.start <= b.end and b.start <= a.end }
+  (a.y + 1 == b.y or b.y + 1 == a.y) and a.start < b.end and b.start < a.end
+}
+
+// Says that no fragment touches another.
+pub spec fn are_apart(fragments: [Fragment]) -> Bool {
+  every i, one in fragments {
+    every j, other in fragments {
+      i == j or every a in one.spans {
+        every b in other.spans { not touches(a, b) }
+      }
+    }
+  }
+}
+
+// Says that no fragment is empty, and that none can be divided without parting spans that touch.
+pub spec fn are_connected(fragments: [Fragment]) -> Bool {
+  (every fragment in fragments { not fragment.spans.is_empty() }) and every side: Set<Span> {
+    parts_neighbors(fragments, side) or not divides_some(fragments, side)
+  }
+}
+
+spec fn parts_neighbors(fragments: [Fragment], side: Set<Span>) -> Bool {
+  any fragment in fragments {
+    any a in fragment.spans {
+      any b in fragment.spans { touches(a, b) and side.has(a) != side.has(b) }
+    }
+  }
+}
+
+spec fn divides_some(fragments: [Fragment], side: Set<Span>) -> Bool {
+  any fragment in fragments {
+    any a in fragment.spans {
+      any b in fragment.spans { side.has(a) != side.has(b) }
+    }
+  }
+}
+
+// The fragments come in the order of their first pixels.
 pub fn split(spans: [Span]) -> List<Fragment> {
+  proved require are_in_reading_order(spans)
+  claim are_connected(result) and are_apart(result)
+  claim every fragment in result { are_in_reading_order(fragment.spans) }
   claim every x: Int, y: Int { shows(result, x, y) == has_pixel(spans, x, y) }
 
   links = link_neighbors(spans)
   var fragments = List<Fragment>(), fragment_of = List<Int>()
   for i, span in spans {
+    invariant fragment_of.size == i
+    invariant every fragment in fragments { are_in_reading_order(fragment.spans) }
+    invariant is_sorted_into(spans, fragment_of, fragments)
+    invariant every k in 0..i { fragment_of[links[k]] == fragment_of[k] }
+    invariant every b in 0..i {
+      every a in 0..b { links[b] != b or fragment_of[a] != fragment_of[b] }
+    }
+
     if links[i] == i {
       fragment_of.push(fragments.size)
       fragments.push(Fragment { spans: [] })
@@ -29,33 +81,102 @@ pub fn split(spans: [Span]) -> List<Fragment> {
     fragments[fragment_of[i]].spans.push(span)
   }
 
+  prove follows(fragment_of, links)
+  prove matches_across(fragment_of, spans, spans.size)
+  proof pieces_are_apart(spans, fragment_of, fragments)
+  prove every side: Set<Span> {
+    parts_neighbors(fragments, side) or not divides_some(fragments, side)
+  } by {
+    piece_is_whole(spans, links, fragment_of, fragments, side)
+  }
+
   fragments
 }
 
 // Links each span to an earlier one in its fragment, or to itself if it's the first.
 fn link_neighbors(spans: [Span]) -> List<Int> {
+  proved require are_in_reading_order(spans)
+  claim result.size == spans.size and point_back(result)
+  claim joins_neighbors(result, spans)
+
   var links = List.filled_by(spans.size, i => i), first_above = 0
   for i, span in spans {
+    invariant links.size == spans.size and point_back(links)
+    invariant 0 <= first_above <= i
+    invariant i == spans.size or every k in 0..first_above { is_left_behind(spans[k], spans[i]) }
+    invariant every labels: List<Int> {
+      labels.size != spans.size or follows(labels, links) == matches_across(labels, spans, i)
+    }
+
     while (spans[first_above].y, spans[first_above].end) <= (span.y - 1, span.start) {
+      invariant 0 <= first_above <= i
+        and every k in 0..first_above { is_left_behind(spans[k], span) }
+
       first_above += 1
     }
 
     var above = first_above
     while spans[above].y < span.y and spans[above].start < span.end {
-      a = find_root(edit links, above)
-      b = find_root(edit links, i)
-      links[max(a, b)] = min(a, b)
+      invariant links.size == spans.size and point_back(links) and first_above <= above <= i
+      invariant every labels: List<Int> {
+        labels.size != spans.size
+          or follows(labels, links)
+            == (matches_across(labels, spans, i) and matches_earlier(labels, spans, i, above))
+      }
+
+      prove touches(spans[above], span)
+      join(edit links, above, i)
       above += 1
     }
+
+    prove every k in above..i { not touches(spans[k], span) }
   }
 
   links
 }
 
+// Puts two spans in the same fragment, along with all that's linked to either.
+fn join(edit links: [Int], one: Int, other: Int) {
+  proved require point_back(links)
+  claim point_back(links)
+  claim every labels: List<Int> {
+    labels.size != links.size
+      or follows(labels, links) == (follows(labels, old links) and labels[one] == labels[other])
+  }
+
+  a = find_root(edit links, one)
+  b = find_root(edit links, other)
+  spec before = links
+  links[max(a, b)] = min(a, b)
+  prove every labels: List<Int> {
+    labels.size != links.size
+      or follows(labels, links) == (follows(labels, before) and labels[a] == labels[b])
+  }
+}
+
 // Follows links to the first span of a fragment, and halves the path for next time.
 fn find_root(edit links: [Int], from: Int) -> Int {
+  proved require point_back(links)
+  claim point_back(links) and 0 <= result <= from < links.size and links[result] == result
+  claim every k, link in old links { link != k or links[k] == k }
+  claim every labels: List<Int> {
+    labels.size != links.size
+      or (follows(labels, links) == follows(labels, old links)
+        and (not follows(labels, links) or labels[result] == labels[from]))
+  }
+
   var at = from
   while links[at] != at {
+    invariant point_back(links) and at <= from and (at == from or from < links.size)
+    invariant every k, link in old links { link != k or links[k] == k }
+    invariant every labels: List<Int> {
+      labels.size != links.size
+        or (follows(labels, links) == follows(labels, old links)
+          and (not follows(labels, links)
+            or at == from
+            or (0 <= at and labels[at] == labels[from])))
+    }
+
     links[at] = links[links[at]]
     at = links[at]
   }

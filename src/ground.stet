@@ -96,6 +96,7 @@ pub fn Ground.slip_under(edit self, footprint: [Span], owner: u32) -> List<Span>
   require footprint.all(span => @window.holds(span))
   claim @window == old @window
   claim every span in result { span.start < span.end }
+  claim if are_in_reading_order(footprint) { are_in_reading_order(result) }
   claim every x: Int, y: Int {
     has_pixel(result, x, y) == (has_pixel(footprint, x, y) and (old self).owner(x, y) is none)
   }
@@ -105,7 +106,11 @@ pub fn Ground.slip_under(edit self, footprint: [Span], owner: u32) -> List<Span>
   }
 
   var won = List<Span>()
-  for span in footprint {
+  for i, span in footprint {
+    invariant if are_in_reading_order(footprint) {
+      are_in_reading_order(won) and (i == footprint.size or all_before(won, footprint[i]))
+    }
+
     @covered_area += @rows[span.y].slip_under(span, owner, edit won)
   }
 
@@ -121,7 +126,11 @@ fn Row.slip_under(edit self, span: Span, owner: u32, edit won: List<Span>) -> In
   }
 
   claim result == owned_count(@owners) - owned_count(old @owners)
-  claim every piece in won { piece.start < piece.end or (old won).has(piece) }
+  claim every piece in won {
+    (piece.y == span.y and piece.start < piece.end <= span.end) or (old won).has(piece)
+  }
+
+  claim if are_in_reading_order(old won) and all_before(old won, span) { are_in_reading_order(won) }
   claim every x: Int, y: Int {
     has_pixel(won, x, y)
       == (has_pixel(old won, x, y) or (span.has(x, y) and (old @owners)[x] is none))
@@ -137,6 +146,13 @@ fn Row.slip_under(edit self, span: Span, owner: u32, edit won: List<Span>) -> In
       == if past == first { span.start } else { min(Int(@gaps[past - 1].end), span.end) }
     invariant every x, before in old @owners {
       @owners[x] == if before is none and span.start <= x < done { some(owner) } else { before }
+    }
+
+    invariant if are_in_reading_order(old won) and all_before(old won, span) {
+      are_in_reading_order(won) and every piece in won {
+        piece.is_before(span)
+          or (piece.y == span.y and past > first and piece.end <= @gaps[past - 1].end)
+      }
     }
 
     invariant area == owned_count(@owners) - owned_count(old @owners)
@@ -203,6 +219,10 @@ spec fn are_in_order(gaps: [Gap]) -> Bool {
   (every gap in gaps { gap.start < gap.end }) and every j in 0..gaps.size {
     every i in 0..j { gaps[i].end < gaps[j].start }
   }
+}
+
+spec fn all_before(spans: [Span], later: Span) -> Bool {
+  every span in spans { span.is_before(later) }
 }
 
 spec fn is_in_gap(gaps: [Gap], x: Int) -> Bool {

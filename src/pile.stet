@@ -3,7 +3,7 @@
 import random { Rng }
 
 import ./covers { Cover, are_topmost_first, area_owned, is_seen_in, names }
-import ./fragments { Fragment, shows }
+import ./fragments { Fragment, are_apart, are_connected, shows }
 import ./geometry { Placement }
 import ./ground { Ground }
 import ./outline { Outline }
@@ -57,6 +57,13 @@ pub type Pile<T: Owned + Copy> {
         @ground.owner(x, y) is some(owner) and owner <= index
       }
     }
+  }
+  // Each fragment is connected, and touches no other.
+  claim every layer in @layers {
+    are_connected(layer.fragments) and are_apart(layer.fragments)
+  }
+  claim every layer in @layers {
+    every fragment in layer.fragments { are_in_reading_order(fragment.spans) }
   }
   // Every layer shows.
   claim every layer in @layers {

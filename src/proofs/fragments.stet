@@ -1,0 +1,120 @@
+// The terms and lemmas that show why linking neighbors finds the connected pieces.
+//
+// The proof gives each span a label. Links join the right spans if the labelings that are the same
+// along every link are exactly those that are the same wherever two spans touch.
+
+part of fragments
+
+spec fn point_back(links: [Int]) -> Bool {
+  every k, link in links { 0 <= link <= k }
+}
+
+// Says that each span has the same label as the one that it's linked to.
+spec fn follows(labels: [Int], links: [Int]) -> Bool {
+  every k, link in links { labels.get(link) == labels.get(k) }
+}
+
+// Says that span j has the same label as any of the first `count` spans that it touches.
+spec fn matches_earlier(labels: [Int], spans: [Span], j: Int, count: Int) -> Bool {
+  0 <= count <= j < spans.size and every k in 0..count {
+    not touches(spans[k], spans[j]) or labels.get(k) == labels.get(j)
+  }
+}
+
+// Says that any two of the first `count` spans have the same label if they touch.
+spec fn matches_across(labels: [Int], spans: [Span], count: Int) -> Bool {
+  every j in 0..count { matches_earlier(labels, spans, j, j) }
+}
+
+spec fn joins_neighbors(links: [Int], spans: [Span]) -> Bool {
+  every labels: List<Int> {
+    labels.size != spans.size or follows(labels, links) == matches_across(labels, spans, spans.size)
+  }
+}
+
+// Says that a span is too high or too far left to touch `later`, or any span after that.
+spec fn is_left_behind(span: Span, later: Span) -> Bool {
+  span.y < later.y - 1 or (span.y == later.y - 1 and span.end <= later.start)
+}
+
+// Says that the fragments hold just the first spans, each in the one that `fragment_of` gives.
+spec fn is_sorted_into(spans: [Span], fragment_of: [Int], fragments: [Fragment]) -> Bool {
+  fragment_of.size <= spans.size
+    and (every k, f in fragment_of { 0 <= f < fragments.size and fragments[f].spans.has(spans[k]) })
+    and every f, fragment in fragments {
+      not fragment.spans.is_empty() and every span in fragment.spans {
+        any k, g in fragment_of { g == f and spans[k] == span }
+      }
+    }
+}
+
+proof fn pieces_are_apart(spans: [Span], fragment_of: [Int], fragments: [Fragment]) {
+  require fragment_of.size == spans.size, is_sorted_into(spans, fragment_of, fragments)
+  require matches_across(fragment_of, spans, spans.size)
+  claim are_apart(fragments)
+
+  prove every a in 0..spans.size {
+    every b in 0..spans.size {
+      not touches(spans[a], spans[b]) or fragment_of[a] == fragment_of[b]
+    }
+  }
+}
+
+proof fn piece_is_whole(
+  spans: [Span],
+  links: [Int],
+  fragment_of: [Int],
+  fragments: [Fragment],
+  side: Set<Span>,
+) {
+  require spans.size <= 1 << 48,
+    fragment_of.size == spans.size,
+    links.size == spans.size,
+    point_back(links)
+  require is_sorted_into(spans, fragment_of, fragments), joins_neighbors(links, spans)
+  require follows(fragment_of, links), matches_across(fragment_of, spans, spans.size)
+  require every b in 0..spans.size {
+    every a in 0..b { links[b] != b or fragment_of[a] != fragment_of[b] }
+  }
+
+  claim parts_neighbors(fragments, side) or not divides_some(fragments, side)
+
+  if parts_neighbors(fragments, side) { return }
+  labels = spans.map(span => Int(side.has(span)))
+  prove every j in 0..spans.size {
+    every k in 0..j { not touches(spans[k], spans[j]) or labels[k] == labels[j] }
+  } by {
+    prove if touches(spans[k], spans[j]) {
+      fragment_of[k] == fragment_of[j]
+        and fragments[fragment_of[j]].spans.has(spans[k])
+        and fragments[fragment_of[j]].spans.has(spans[j])
+    }
+  }
+
+  prove matches_across(labels, spans, spans.size)
+  prove follows(labels, links)
+  prove every a in 0..spans.size {
+    every b in 0..spans.size { fragment_of[a] != fragment_of[b] or labels[a] == labels[b] }
+  } by {
+    same_label(links, fragment_of, labels, a, b)
+  }
+}
+
+// Two spans of one fragment lead back to the same first span.
+proof fn same_label(links: [Int], fragment_of: [Int], labels: [Int], a: Int, b: Int) {
+  require fragment_of.size == links.size, labels.size == links.size, point_back(links)
+  require follows(fragment_of, links), follows(labels, links)
+  require every j in 0..links.size {
+    every i in 0..j { links[j] != j or fragment_of[i] != fragment_of[j] }
+  }
+
+  require 0 <= a < links.size, 0 <= b < links.size
+  claim fragment_of[a] != fragment_of[b] or labels[a] == labels[b]
+  decreases a + b
+
+  if links[a] != a {
+    same_label(links, fragment_of, labels, links[a], b)
+  } else if links[b] != b {
+    same_label(links, fragment_of, labels, a, links[b])
+  }
+}
