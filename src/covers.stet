@@ -30,7 +30,6 @@ pub fn over(ground: Ground, footprint: [Span], below: u32) -> List<Cover> {
     var start = 0
     prove every x in span.start..span.end { ground.owner(x, span.y) == owners[x - span.start] }
     while start < owners.size {
-      invariant start <= owners.size
       invariant every layer: u32 {
         areas.has(layer)
           == (layer != below
@@ -47,13 +46,7 @@ pub fn over(ground: Ground, footprint: [Span], below: u32) -> List<Cover> {
       above = owners[start] else panic("a shape that was laid left its own footprint uncovered")
       run = owners[start..].find_where(owner => owner != above) else (owners.size - start)
       if above != below { areas.get_or_insert(above, 0) += run }
-      prove run > 0
-      prove every k in start..start + run { owners[k] == above }
-      prove every x in span.start + start..span.start + start + run {
-        ground.owner(x, span.y) == above
-      }
 
-      prove ground.owner(span.start + start, span.y) == above
       prove every layer: u32 {
         count_owned(owners[..start + run], layer)
           == count_owned(owners[..start], layer) + if layer == above { run } else { 0 }
@@ -62,10 +55,6 @@ pub fn over(ground: Ground, footprint: [Span], below: u32) -> List<Cover> {
       }
 
       start += run
-    }
-
-    prove every layer: u32 { area_in(ground, span, layer) == count_owned(owners, layer) } by {
-      same_count(ground, span, owners, layer)
     }
   }
 
@@ -108,14 +97,4 @@ proof fn one_more_run(owners: [u32?], start: Int, run: Int, above: u32, layer: u
     == count_owned(owners[..start], layer) + if layer == above { run } else { 0 }
 
   if run > 0 { one_more_run(owners, start, run - 1, above, layer) }
-}
-
-proof fn same_count(ground: Ground, span: Span, owners: [u32?], layer: u32) {
-  require owners.size == span.end - span.start
-  require every x in span.start..span.end { ground.owner(x, span.y) == owners[x - span.start] }
-  claim area_in(ground, span, layer) == count_owned(owners, layer)
-
-  if owners.size > 0 {
-    same_count(ground, Span { ..span, end: span.end - 1 }, owners[..owners.size - 1], layer)
-  }
 }

@@ -64,12 +64,8 @@ pub fn split(spans: [Span]) -> List<Fragment> {
   var fragments = List<Fragment>(), fragment_of = List<Int>()
   for i, span in spans {
     invariant fragment_of.size == i
-    invariant every fragment in fragments { are_in_reading_order(fragment.spans) }
     invariant is_sorted_into(spans, fragment_of, fragments)
     invariant every k in 0..i { fragment_of[links[k]] == fragment_of[k] }
-    invariant every b in 0..i {
-      every a in 0..b { links[b] != b or fragment_of[a] != fragment_of[b] }
-    }
 
     if links[i] == i {
       fragment_of.push(fragments.size)
@@ -82,8 +78,6 @@ pub fn split(spans: [Span]) -> List<Fragment> {
   }
 
   prove follows(fragment_of, links)
-  prove matches_across(fragment_of, spans, spans.size)
-  proof pieces_are_apart(spans, fragment_of, fragments)
   prove every side: Set<Span> {
     parts_neighbors(fragments, side) or not divides_some(fragments, side)
   } by {
@@ -101,7 +95,6 @@ fn link_neighbors(spans: [Span]) -> List<Int> {
 
   var links = List.filled_by(spans.size, i => i), first_above = 0
   for i, span in spans {
-    invariant links.size == spans.size and point_back(links)
     invariant 0 <= first_above <= i
     invariant i == spans.size or every k in 0..first_above { is_left_behind(spans[k], spans[i]) }
     invariant every labels: List<Int> {
@@ -109,9 +102,6 @@ fn link_neighbors(spans: [Span]) -> List<Int> {
     }
 
     while (spans[first_above].y, spans[first_above].end) <= (span.y - 1, span.start) {
-      invariant 0 <= first_above <= i
-        and every k in 0..first_above { is_left_behind(spans[k], span) }
-
       first_above += 1
     }
 
@@ -124,12 +114,9 @@ fn link_neighbors(spans: [Span]) -> List<Int> {
             == (matches_across(labels, spans, i) and matches_earlier(labels, spans, i, above))
       }
 
-      prove touches(spans[above], span)
       join(edit links, above, i)
       above += 1
     }
-
-    prove every k in above..i { not touches(spans[k], span) }
   }
 
   links
@@ -146,12 +133,7 @@ fn join(edit links: [Int], one: Int, other: Int) {
 
   a = find_root(edit links, one)
   b = find_root(edit links, other)
-  spec before = links
   links[max(a, b)] = min(a, b)
-  prove every labels: List<Int> {
-    labels.size != links.size
-      or follows(labels, links) == (follows(labels, before) and labels[a] == labels[b])
-  }
 }
 
 // Follows links to the first span of a fragment, and halves the path for next time.
@@ -168,14 +150,6 @@ fn find_root(edit links: [Int], from: Int) -> Int {
   var at = from
   while links[at] != at {
     invariant point_back(links) and at <= from and (at == from or from < links.size)
-    invariant every k, link in old links { link != k or links[k] == k }
-    invariant every labels: List<Int> {
-      labels.size != links.size
-        or (follows(labels, links) == follows(labels, old links)
-          and (not follows(labels, links)
-            or at == from
-            or (0 <= at and labels[at] == labels[from])))
-    }
 
     links[at] = links[links[at]]
     at = links[at]

@@ -41,11 +41,6 @@ pub fn Ground.owners(self) -> List<u32?> {
   owners.reserve_exact(@window.area())
   for done, row in @rows {
     invariant owners.size == done * @window.width
-    invariant every y in 0..done {
-      every x in 0..@window.width {
-        y * @window.width + x < owners.size and owners[y * @window.width + x] == @owner(x, y)
-      }
-    }
 
     owners.extend(row.owners)
   }
@@ -68,7 +63,6 @@ pub fn Ground.uncovered(self) -> List<Span> {
 
   var spans = List<Span>()
   for y, row in @rows {
-    invariant are_in_reading_order(spans) and every span in spans { span.y < y }
     invariant every px: Int, py: Int {
       has_pixel(spans, px, py) == (py < y and @window.has(px, py) and @owner(px, py) is none)
     }

@@ -271,8 +271,6 @@ pub fn Pile.cover(
   rain = Rain(kinds, @ground.window)
   var drops = 0
   while @coverage() < coverage {
-    invariant @extends(old self)
-
     if drops == max_drops { fail :out_of_drops }
     drop = rain.next(edit rng)
     kind = kinds[drop.kind]
@@ -304,8 +302,4 @@ proof fn seen_in_footprint<T: Owned>(
 
   require every span in footprint { ground.window.holds(span) }
   claim is_seen_in(ground, footprint, above) == is_seen_over(ground, above, layer)
-
-  prove every span in footprint {
-    every x in span.start..span.end { has_pixel(footprint, x, span.y) }
-  }
 }

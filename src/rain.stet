@@ -54,11 +54,8 @@ pub fn Rain.new<T: Owned>(kinds: [Kind<T>], window: Window) -> Rain fails Proble
   box_terms = [(width * height, 0.0), (2.0 * (width + height), 1.0), (4.0, 2.0)]
   var sources = List<Source>(), log_chances = List<F64>()
   for index, kind in kinds {
-    invariant every i in 0..index { kinds[i].is_valid() }
     invariant log_chances.size == sources.size
-    invariant every source in sources { source.is_from(kinds) and source.kind < index }
     invariant every i in 0..index { kinds[i].weight <= 0.0 or has_kind(sources, i) }
-    invariant sources.is_empty() or any i in 0..index { kinds[i].weight > 0.0 }
 
     check(kind, index)
     if kind.weight == 0.0 { continue }
@@ -81,7 +78,6 @@ pub fn Rain.new<T: Owned>(kinds: [Kind<T>], window: Window) -> Rain fails Proble
     }
 
     prove sources[before.size].kind == index
-    prove every i in 0..index { not has_kind(before, i) or has_kind(sources, i) }
   }
 
   // The chances are measured against the greatest, so that their total can't overflow.

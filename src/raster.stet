@@ -17,14 +17,8 @@ pub fn polygon_spans(edges: [Edge], window: Window) -> List<Span> {
   first_row = crossed.min_by(rows => rows.start)?.start else return []
   end_row = crossed.max_by(rows => rows.end)?.end else return []
 
-  prove every rows in crossed { first_row <= rows.start and rows.end <= end_row }
-  prove 0 <= first_row and end_row <= window.height
   prove every x: Int, y: Int {
     first_row <= y < end_row or not (window.has(x, y) and is_in_polygon(edges, x, y))
-  } by {
-    prove if window.has(x, y) and not (first_row <= y < end_row) {
-      every i, edge in edges { not crossed[i].has(y) and not passes_left_of(edge, x, y) }
-    }
   }
 
   // This is a counting sort of the crossings by row. Each row's cursor starts where its crossings
@@ -39,11 +33,11 @@ pub fn polygon_spans(edges: [Edge], window: Window) -> List<Span> {
   spec starts = cursors
   var columns = List.filled(total, 0)
   for i, edge in edges {
-    invariant cursors.size == starts.size and columns.size == total
     invariant every r, start in starts {
       is_run(columns, start, cursors[r], crossings(edges[..i], first_row + r, window))
     }
 
+    // No row's crossings run over into the next row's.
     prove every r, count in counts {
       crossings(edges[..i + 1], first_row + r, window).size <= count
     } by {
@@ -53,12 +47,9 @@ pub fn polygon_spans(edges: [Edge], window: Window) -> List<Span> {
     prove every r in 0..starts.size {
       crossings(edges[..i + 1], first_row + r, window)
         == crossings(edges[..i], first_row + r, window) + crossing(edge, first_row + r, window)
-    } by {
-      one_more_edge(edges, i, first_row + r, window)
     }
 
     for y in crossed[i].start..crossed[i].end {
-      invariant cursors.size == starts.size and columns.size == total
       invariant every r, start in starts {
         if first_row + r < y {
           is_run(columns, start, cursors[r], crossings(edges[..i + 1], first_row + r, window))
@@ -68,7 +59,6 @@ pub fn polygon_spans(edges: [Edge], window: Window) -> List<Span> {
       }
 
       prove every r, start in starts { start <= cursors[r] <= start + counts[r] }
-      prove cursors[y - first_row] < starts[y - first_row] + counts[y - first_row]
       columns[cursors[y - first_row]] = first_pixel_from(edge.x_at(F64(y) + 0.5), window.width)
       cursors[y - first_row] += 1
     }
@@ -97,6 +87,7 @@ pub fn polygon_spans(edges: [Edge], window: Window) -> List<Span> {
       count_left(edges, x, first_row + i, window)
     }
 
+    // Left of the window there are no crossings, and right of it there's an even number.
     prove every x: Int { x >= 0 or count_up_to(columns[begin..end], x) == 0 }
     prove every x: Int {
       x < window.width or count_up_to(columns[begin..end], x) == end - begin
@@ -115,21 +106,8 @@ fn count_by_row(crossed: [Rows], first_row: Int, end_row: Int) -> List<Int> {
   claim every r, count in result { count == crossed.count(rows => rows.has(first_row + r)) }
 
   var counts = List.filled(end_row - first_row, 0)
-  for i, rows in crossed {
-    invariant counts.size == end_row - first_row
-    invariant every r, count in counts {
-      count == crossed[..i].count(each => each.has(first_row + r))
-    }
-
-    spec before = counts
-    for y in rows.start..rows.end {
-      invariant counts.size == before.size
-      invariant every r, count in counts {
-        count == before[r] + Int(rows.start <= first_row + r < y and rows.has(first_row + r))
-      }
-
-      counts[y - first_row] += 1
-    }
+  for rows in crossed {
+    for y in rows.start..rows.end { counts[y - first_row] += 1 }
   }
 
   counts
@@ -141,13 +119,7 @@ fn replace_with_starts(edit counts: [Int]) -> Int {
   claim are_starts(counts, old counts, result)
 
   var total = 0
-  for i in 0..counts.size {
-    invariant are_starts(counts[..i], (old counts)[..i], total)
-    invariant every r in i..counts.size { counts[r] == (old counts)[r] }
-
-    (counts[i], total) = (total, total + counts[i])
-  }
-
+  for i in 0..counts.size { (counts[i], total) = (total, total + counts[i]) }
   total
 }
 
@@ -163,37 +135,21 @@ fn add_row(edit spans: List<Span>, y: Int, edit columns: [Int]) {
 
   if columns.size == 2 {
     (left, right) = (min(columns[0], columns[1]), max(columns[0], columns[1]))
-    prove every px: Int {
-      count_up_to(columns, px) == Int(columns[0] <= px) + Int(columns[1] <= px)
-    }
-
     add_span(edit spans, Span { y, start: left, end: right })
     return
   }
 
+  // The pairs are rounded up, so that an odd crossing would panic and not be lost.
   columns.sort()
-  prove every px: Int { count_up_to(columns, px) == count_up_to(old columns, px) }
   for pair in 0..(columns.size + 1) / 2 {
     invariant 2 * pair <= columns.size
-    invariant are_in_reading_order(spans) and every span in spans {
-      span.y < y or (span.y == y and pair > 0 and span.end <= columns[2 * pair - 1])
-    }
-
     invariant every px: Int, py: Int {
       has_pixel(spans, px, py)
         == (has_pixel(old spans, px, py)
           or (py == y and count_up_to(columns[..2 * pair], px) % 2 == 1))
     }
 
-    span = Span { y, start: columns[2 * pair], end: columns[2 * pair + 1] }
-    prove every px: Int {
-      (count_up_to(columns[..2 * pair + 2], px) % 2 == 1)
-        == (count_up_to(columns[..2 * pair], px) % 2 == 1 or span.has(px, y))
-    } by {
-      one_more_pair(columns, 2 * pair, px)
-    }
-
-    add_span(edit spans, span)
+    add_span(edit spans, Span { y, start: columns[2 * pair], end: columns[2 * pair + 1] })
   }
 }
 
@@ -207,7 +163,6 @@ pub fn disc_spans(center: Point, radius: F64, window: Window) -> List<Span> {
   rows = rows_between(center.y - radius, center.y + radius, window)
   spans.reserve(rows.end - rows.start)
   for y in rows.start..rows.end {
-    invariant are_in_reading_order(spans) and every span in spans { span.y < y }
     invariant every px: Int, py: Int {
       has_pixel(spans, px, py)
         == (py < y and window.has(px, py) and is_in_disc(center, radius, px, py))

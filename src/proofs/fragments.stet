@@ -48,18 +48,6 @@ spec fn is_sorted_into(spans: [Span], fragment_of: [Int], fragments: [Fragment])
     }
 }
 
-proof fn pieces_are_apart(spans: [Span], fragment_of: [Int], fragments: [Fragment]) {
-  require fragment_of.size == spans.size, is_sorted_into(spans, fragment_of, fragments)
-  require matches_across(fragment_of, spans, spans.size)
-  claim are_apart(fragments)
-
-  prove every a in 0..spans.size {
-    every b in 0..spans.size {
-      not touches(spans[a], spans[b]) or fragment_of[a] == fragment_of[b]
-    }
-  }
-}
-
 proof fn piece_is_whole(
   spans: [Span],
   links: [Int],
@@ -83,16 +71,8 @@ proof fn piece_is_whole(
   labels = spans.map(span => Int(side.has(span)))
   prove every j in 0..spans.size {
     every k in 0..j { not touches(spans[k], spans[j]) or labels[k] == labels[j] }
-  } by {
-    prove if touches(spans[k], spans[j]) {
-      fragment_of[k] == fragment_of[j]
-        and fragments[fragment_of[j]].spans.has(spans[k])
-        and fragments[fragment_of[j]].spans.has(spans[j])
-    }
   }
 
-  prove matches_across(labels, spans, spans.size)
-  prove follows(labels, links)
   prove every a in 0..spans.size {
     every b in 0..spans.size { fragment_of[a] != fragment_of[b] or labels[a] == labels[b] }
   } by {

@@ -56,12 +56,6 @@ spec fn are_starts(starts: [Int], counts: [Int], total: Int) -> Bool {
     }
 }
 
-proof fn one_more_edge(edges: [Edge], i: Int, y: Int, window: Window) {
-  require 0 <= i < edges.size
-  claim crossings(edges[..i + 1], y, window)
-    == crossings(edges[..i], y, window) + crossing(edges[i], y, window)
-}
-
 proof fn crossings_grow(edges: [Edge], count: Int, y: Int, window: Window) {
   require 0 <= count <= edges.size
   claim crossings(edges[..count], y, window).size <= crossings(edges, y, window).size
@@ -85,14 +79,4 @@ proof fn count_left(edges: [Edge], x: Int, y: Int, window: Window) {
     == edges.count(edge => passes_left_of(edge, x, y))
 
   if edges.size > 0 { count_left(edges[..edges.size - 1], x, y, window) }
-}
-
-proof fn one_more_pair(columns: [Int], at: Int, x: Int) {
-  require 0 <= at, at + 2 <= columns.size, at % 2 == 0
-  require every j in 0..columns.size {
-    every i in 0..j { columns[i] <= columns[j] }
-  }
-
-  claim (count_up_to(columns[..at + 2], x) % 2 == 1)
-    == (count_up_to(columns[..at], x) % 2 == 1 or columns[at] <= x < columns[at + 1])
 }
