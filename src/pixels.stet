@@ -9,6 +9,9 @@ pub type Window { pub readonly width: Int, pub readonly height: Int }
   where 1 <= width <= max_area and 1 <= height <= max_area and width * height <= max_area
 
 pub fn Window.new(width: Int, height: Int) -> Window fails Problem {
+  claim succeeds == (width >= 1 and height >= 1 and width * height < 1 << 32)
+  claim if succeeds { result.width == width and result.height == height }
+
   if width < 1 or height < 1 or width > max_area / height { fail :bad_window }
   Window { width, height }
 }

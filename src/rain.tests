@@ -61,6 +61,88 @@ test "the shapes centered in the window have the weights and sizes that were ask
   expect inside.all(drop => drop.kind != 1)
 }
 
+const slices = 2000
+
+// The model adds up thin slices of a kind's power law, each times the area of the box from which
+// that size reaches the window. It returns how many such shapes there are below a size.
+fn reaching(kind: Kind<Int>, window: Window, limit: F64) -> F64 {
+  Sizes { smallest, largest, falloff } = kind.sizes
+  var total = 0.0, mass = 0.0
+  for i in 0..slices {
+    size = smallest + (largest - smallest) * (F64(i) + 0.5) / F64(slices)
+    span = 2.0 * size * kind.outline.reach
+    box = (F64(window.width) + span) * (F64(window.height) + span)
+    if size < limit { total += box * size.pow(-falloff) }
+    mass += size.pow(-falloff)
+  }
+
+  kind.weight * total / mass
+}
+
+// Works out the chance that a drop is of a kind and below a size, with no random numbers.
+fn Rain.chance_of(self, kind: Int, limit: F64) -> F64 {
+  var chance = 0.0, before = 0.0
+  for i, source in @sources {
+    sizes = List.filled_by(slices, k => source.sizes.pick((F64(k) + 0.5) / F64(slices)))
+    share = F64(sizes.count(size => size < limit)) / F64(slices)
+    if source.kind == kind { chance += (@totals[i] - before) * share }
+    before = @totals[i]
+  }
+
+  chance / before
+}
+
+fn kinds_at(scale: F64) -> List<Kind<Int>> {
+  shard = Outline.polygon([(3.0, 0.0), (0.0, 1.0), (0.0, -1.0)])
+  [
+    discs(0.5 * scale, 1.0 * scale, weight: 20.0),
+    discs(1.0 * scale, 12.0 * scale, falloff: 3.0, weight: 5.0),
+    Kind { ..discs(1.0 * scale, 4.0 * scale, falloff: -1.0), outline: shard },
+  ]
+}
+
+// Counting random drops would miss an error of a few percent in one of the box's terms.
+test "each kind and size has its share of the shapes that can reach the window" {
+  window = each(Window(1, 1), Window(9, 5), Window(200, 2), Window(2, 200), Window(60_000, 7000))
+  kinds = kinds_at(each(0.1, 1.0, 5000.0, 1e10))
+  rain = Rain(kinds, window)
+  total = kinds.sum(kind => reaching(kind, window, F64.infinity()))
+  for index, kind in kinds {
+    for limit in [(kind.sizes.smallest + kind.sizes.largest) / 2.0, F64.infinity()] {
+      expect rain.chance_of(index, limit).is_near(reaching(kind, window, limit) / total, 0.0003)
+    }
+  }
+}
+
+test "centers are spread evenly over the box that reaches the window, right up to its sides" {
+  window = each(Window(9, 5), Window(60_000, 7000))
+  kinds = kinds_at(each(0.1, 1.0, 5000.0, 1e10))
+  fallen = drops(kinds, window, 10_000)
+  is_across = each(true, false)
+  shares = fallen.map(drop => {
+    reach = drop.placement.size * kinds[drop.kind].outline.reach
+    (at, length) = if is_across {
+      (drop.placement.x, window.width)
+    } else {
+      (drop.placement.y, window.height)
+    }
+
+    (at + reach) / (F64(length) + 2.0 * reach)
+  })
+
+  expect shares.all(share => 0.0 <= share <= 1.0)
+  for limit in [0.003, 0.1, 0.5, 0.9, 0.997] {
+    expect is_likely(shares.count(share => share < limit), shares.size, limit)
+  }
+}
+
+test "each of many kinds falls as often as its weight says" {
+  kinds = List.filled_by(300, i => discs(1.0, 2.0, weight: F64(1 + i % 3)))
+  var counts = List.filled(kinds.size, 0)
+  for drop in drops(kinds, Window(9, 5), 60_000) { counts[drop.kind] += 1 }
+  for i, count in counts { expect is_likely(count, 60_000, kinds[i].weight / 600.0) }
+}
+
 test "angles are spread evenly over their range" {
   kind = Kind { ..discs(1.0, 1.0), angles: Angles { least: -1.0, most: 3.0 } }
   angles = drops([kind], Window(5, 5), 4000).map(drop => drop.placement.angle)

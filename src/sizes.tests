@@ -13,7 +13,12 @@ fn integrated_mean(sizes: Sizes, f: fn(F64) -> F64) -> F64 {
 }
 
 test "sizes are picked as often as the power law says" {
-  sizes = Sizes { smallest: 2.0, largest: 10.0, falloff: each(-2.0, 0.0, 1.0, 2.5, 3.0) }
+  sizes = Sizes {
+    smallest: 2.0,
+    largest: 10.0,
+    falloff: each(-2.0, 0.0, 0.98, 1.0, 1.02, 2.5, 3.0),
+  }
+
   picked = List.filled_by(steps, i => sizes.pick(F64(i) / F64(steps)))
   for limit in [2.5, 4.0, 9.0] {
     share = F64(picked.count(size => size < limit)) / F64(steps)
