@@ -224,3 +224,26 @@ spec fn is_in_gap(gaps: [Gap], x: Int) -> Bool {
 }
 
 spec fn owned_count(owners: [u32?]) -> Int { owners.count(owner => owner is not none) }
+
+// When the covered area is the whole window's, no pixel is bare.
+pub proof fn full_is_owned(ground: Ground) {
+  claim if ground.covered_area >= ground.window.width * ground.window.height {
+    every x: Int, y: Int {
+      not ground.window.has(x, y) or ground.owner(x, y) is not none
+    }
+  }
+
+  full_rows(ground.rows, ground.window.width)
+}
+
+proof fn full_rows(rows: [Row], width: Int) {
+  require every row in rows { row.owners.size == width }
+  claim rows.sum(row => owned_count(row.owners)) <= width * rows.size
+  claim if rows.sum(row => owned_count(row.owners)) == width * rows.size {
+    every row in rows {
+      every owner in row.owners { owner is not none }
+    }
+  }
+
+  if rows.size > 0 { full_rows(rows[..rows.size - 1], width) }
+}

@@ -121,7 +121,12 @@ pub fn Pile.covers(self) -> List<Cover> { @layers.flat_map(layer => layer.covere
 pub fn Pile.covered_area(self) -> Int { @ground.covered_area }
 
 // Returns the share of the window that's covered, from 0 to 1.
-pub fn Pile.coverage(self) -> F64 { F64(@ground.covered_area) / F64(@ground.window.area()) }
+pub fn Pile.coverage(self) -> F64 {
+  // Rounding never hides a bare pixel, even in the largest window.
+  claim if result >= 1.0 { @covered_area() >= @window().width * @window().height }
+
+  F64(@ground.covered_area) / F64(@ground.window.area())
+}
 
 // Slips one shape beneath all those that are already there.
 pub fn Pile.place(
@@ -240,6 +245,10 @@ pub fn Pile.cover(
 ) fails Problem {
   claim @extends(old self)
   claim if succeeds { @coverage() >= coverage }
+  claim if succeeds and coverage == 1.0 {
+    every x: Int, y: Int { not @window().has(x, y) or @owner(x, y) is not none }
+  }
+
   claim if (old self).coverage() >= coverage { identical(self, old self) }
   claim (fails :bad_coverage) == not (0.0 <= coverage <= 1.0)
   claim if Pile.place.calls.size == 0 { identical(self, old self) }
@@ -271,12 +280,17 @@ pub fn Pile.cover(
   rain = Rain(kinds, @ground.window)
   var drops = 0
   while @coverage() < coverage {
+    // Each drop only adds to the pile. Without this, the proof takes a long search.
+    invariant @extends(old self)
+
     if drops == max_drops { fail :out_of_drops }
     drop = rain.next(edit rng)
     kind = kinds[drop.kind]
     @place(kind.outline, drop.placement, kind.payload)
     drops += 1
   }
+
+  proof ground.full_is_owned(@ground)
 }
 
 // Says that every pixel that had an owner in an earlier pile still has it, and that the earlier
