@@ -78,25 +78,55 @@ and 4 seconds with stars of 3 to 6 (3.6 million drops). bench/main.stet times th
 of 16,384 by 16,384 took 21 seconds and 2.2 GB, with discs of radius 4 to 500.
 
 ## What's proved
-These hold for every call that returns. They're checked for the payload types used in this folder.
-- A placed shape gets exactly the pixels of its footprint that had no owner, so each pixel belongs to the
-  topmost footprint over it.
-- Neither `place` nor `cover` ever changes a pixel's owner, or a layer that's already there.
-- A shape is kept, with its payload, outline and placement, exactly if it gets a pixel. Otherwise it's
+These hold for every call that returns, so they don't rule out a panic. They're checked for the payload
+types used in this folder.
+
+**Of every pile,** however it was made:
+- A pixel belongs to the topmost layer that's over it, and to nobody if there's none.
+- Every layer shows. Its fragments have exactly the pixels that it owns, each fragment is joined side to
+  side, and no two of them touch or overlap.
+- A layer's covers name exactly the other layers that are seen over it, once each, topmost first.
+- `owners()`, `uncovered()` and `covered_area()` agree with `owner(x, y)` at every pixel.
+
+**Of `place`:**
+- It refuses just the placements that aren't finite, have no size or reach too far, and a refusal changes
+  nothing.
+- The shape gets exactly the pixels of its footprint that had no owner. Each of its covers has the area
+  that that layer owns of the footprint.
+- The shape is kept, with its payload, outline and placement, exactly if it gets a pixel. Otherwise it's
   counted once, as missed if its footprint is empty and as hidden if it isn't.
-- A layer's fragments, taken together, have exactly the pixels that it owns.
-- A new layer's covers name exactly the layers that own some pixel of its footprint.
-- `covered_area()` is the number of pixels that have an owner, and when `cover` succeeds, `coverage()`
-  has reached the goal.
+- Neither `place` nor `cover` ever changes a pixel's owner, or a layer that's already there.
+
+**Of `cover`:**
+- No shape falls once `coverage()` has reached the goal, and it has when `cover` succeeds. With the default
+  goal, every pixel then has an owner.
+- At most `max_drops` shapes fall, and it's `out_of_drops` only if that many did and weren't enough.
+- Each shape is placed just as it was drawn, with the outline and payload of a kind whose weight is above
+  0. Its size isn't outside that kind's sizes, and its angle is within 10^-9 of that kind's angles, if
+  those are within a million radians of 0.
+
+**Of outlines:**
+- An outline keeps every corner of every ring, and its `reach` is the distance to the farthest of them.
+- A footprint has exactly the window's pixels that the shape is over, in reading order. For a polygon, that
+  means that an odd number of sides, from all its rings, cross the pixel's row at or left of its center. For
+  a disc, it means that the center is on that row's chord.
+
+The proofs stop at the float formulas for where a corner lands, where a side crosses a row and how long a
+chord is. They take those as the meaning of "over", rounding included.
 
 ## What's only tested
-- Finding a shape's footprint, against exact arithmetic and plain geometry. That it lies within the
-  window is also checked at run time.
-- How the visible pixels are divided into fragments, against a flood fill.
-- The areas and order of the covers, and the lists from `owners()`, `covers()` and `uncovered()`,
-  against a painter who works from the bottom up.
-- That shapes fall evenly up to the corners, with the weights, sizes and angles asked for, by
-  statistics.
-- That `cover` places each shape with its kind's outline and payload, and stops as soon as enough is
-  covered. It isn't proved to finish, since that depends on chance.
-- Working out `coverage()` from the area, and refusing bad input.
+- That those formulas are true to geometry. They're compared with exact arithmetic, on ties and to a
+  thousandth of a pixel at sizes up to the limit, and with trigonometry for turned shapes and `to_outline`.
+- That shapes fall evenly up to the corners, with the weights, sizes and angles asked for. The chances are
+  compared with integration, and the drops with a model that uses a wide floor, by statistics.
+- The defaults, and that the same seed gives the same pile.
+- That `cover` accepts good input and finishes, which depends on chance, and that it changes nothing when it
+  refuses bad input.
+- Which outlines are refused. Area is looked for at two heights between each corner and the next one down, so
+  an outline that's built to be pinched shut at both would be refused.
+- The order of a layer's fragments, the list from `covers()`, the sums in `visible_area()` and `area()`, and
+  the share that `coverage()` gives. Whole piles are also compared with a painter who works from the bottom
+  up, to 3840 by 2160.
+
+At run time, each footprint is also checked to lie within the window before it's laid, and indexes and sums
+that aren't proved safe are checked. A failed check panics.
