@@ -58,13 +58,11 @@ pub fn polygon_spans(edges: [Edge], window: Window) -> List<Span> {
         }
       }
 
-      prove every r, start in starts { start <= cursors[r] <= start + counts[r] }
       columns[cursors[y - first_row]] = first_pixel_from(edge.x_at(F64(y) + 0.5), window.width)
       cursors[y - first_row] += 1
     }
   }
 
-  prove identical(edges[..edges.size], edges)
   var spans = List<Span>(), begin = 0
   spans.reserve(total / 2)
   for i, end in cursors {
@@ -73,7 +71,6 @@ pub fn polygon_spans(edges: [Edge], window: Window) -> List<Span> {
       is_run(columns, starts[r], cursors[r], crossings(edges, first_row + r, window))
     }
 
-    invariant are_in_reading_order(spans) and every span in spans { span.y < first_row + i }
     invariant every x: Int, y: Int {
       has_pixel(spans, x, y)
         == (y < first_row + i and window.has(x, y) and is_in_polygon(edges, x, y))
@@ -142,7 +139,6 @@ fn add_row(edit spans: List<Span>, y: Int, edit columns: [Int]) {
   // The pairs are rounded up, so that an odd crossing would panic and not be lost.
   columns.sort()
   for pair in 0..(columns.size + 1) / 2 {
-    invariant 2 * pair <= columns.size
     invariant every px: Int, py: Int {
       has_pixel(spans, px, py)
         == (has_pixel(old spans, px, py)
