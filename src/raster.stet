@@ -212,12 +212,13 @@ fn first_pixel_from(position: F64, count: Size) -> Int {
   claim 0 <= result <= count
   claim every pixel in 0..count { (pixel < result) == is_before(pixel, position) }
 
-  // This rounds up without `ceil`, which the prover can't follow.
-  index = position - 0.5
-  if not (index > 0.0) { return 0 }
-  if index >= F64(count) { return count }
-  below = index.to_int_clamped()
-  below + Int(F64(below) < index)
+  prove every pixel in 0..count {
+    (F64(pixel) < (position - 0.5).ceil()) == is_before(pixel, position)
+  } by {
+    ceil_passes(position - 0.5, pixel)
+  }
+
+  (position - 0.5).ceil().to_int_clamped(0, count)
 }
 
 // Says that the center of a column or a row comes before a position.

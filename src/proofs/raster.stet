@@ -80,3 +80,25 @@ proof fn count_left(edges: [Edge], x: Int, y: Int, window: Window) {
 
   if edges.size > 0 { count_left(edges[..edges.size - 1], x, y, window) }
 }
+
+// Rounding up never carries a number past a whole one.
+proof fn ceil_passes(t: F64, whole: Int) {
+  require 0 <= whole < 1 << 32
+  claim (F64(whole) < t.ceil()) == (F64(whole) < t)
+
+  // The prover knows that rounding up twice changes nothing, so `whole` is made by rounding up.
+  if 0.0 < t <= F64(whole) {
+    below = F64(whole) - 0.5
+    prove 0.0 < below < 1e10
+    prove F64(below.ceil().to_int_clamped()) == below.ceil()
+    prove below.ceil().to_int_clamped() == whole
+    prove below.ceil() == F64(whole)
+    prove below.ceil().ceil() == below.ceil()
+    ceil_keeps_order(t, below.ceil())
+  }
+}
+
+proof fn ceil_keeps_order(low: F64, high: F64) {
+  require 0.0 < low <= high < 1e10
+  claim low.ceil() <= high.ceil()
+}
