@@ -91,8 +91,8 @@ types used in this folder.
 **Of `place`:**
 - It refuses just the placements that aren't finite, have no size or reach too far, and a refusal changes
   nothing.
-- The shape gets exactly the pixels of its footprint that had no owner. Each of its covers has the area
-  that that layer owns of the footprint.
+- The shape gets exactly the pixels of its footprint that had no owner. Each cover's `area` is the number
+  of the footprint's pixels that its `above` owns.
 - The shape is kept, with its payload, outline and placement, exactly if it gets a pixel. Otherwise it's
   counted once, as missed if its footprint is empty and as hidden if it isn't.
 - Neither `place` nor `cover` ever changes a pixel's owner, or a layer that's already there.

@@ -280,7 +280,7 @@ pub fn Pile.cover(
   rain = Rain(kinds, @ground.window)
   var drops = 0
   while @coverage() < coverage {
-    // Each drop only adds to the pile. Without this, the proof takes a long search.
+    // Each drop only adds to the pile.
     invariant @extends(old self)
 
     if drops == max_drops { fail :out_of_drops }
