@@ -67,6 +67,13 @@ test "an outline with no area is refused" {
   expect Outline.of_rings([square(1.0), square(1.0)]) fails :no_area
 }
 
+// The way back has an extra corner halfway along each side.
+test "a long zigzag that's traced out and back is refused" {
+  out = List.filled_by(2000, i => (F64(2 * i), [0.0, 4000.0][i % 2]))
+  back = List.filled_by(3999, i => (F64(i), [0.0, 2000.0, 4000.0, 2000.0][i % 4])).reversed()
+  expect Outline.polygon(out + back) fails :no_area
+}
+
 test "a bow tie, a sliver and an outline in odd units all have area" {
   expect Outline.polygon([(-1.0, -1.0), (1.0, -1.0), (-1.0, 1.0), (1.0, 1.0)]) succeeds
   expect Outline.polygon([(0.0, 0.0), (1.0, 1.0), (1.0, 1.000001)]) succeeds
