@@ -27,7 +27,8 @@
 - A pixel whose center is exactly on the left half of a disc's rim is inside it. One on the right half,
   or at the very top or bottom, isn't.
 - An outline that encloses no area is refused, since it could never cover anything. So is one whose
-  area is lost in rounding, at about 10^-14 of its reach squared.
+  area is lost in rounding, at about 10^-14 of its reach squared, or 10^-15 of its reach times its
+  perimeter if that's more.
 - A shape may reach at most 10^12 pixels from its center, beyond which floats can't place its edges
   well.
 - Weights and sizes describe the shapes that fall on a patch of floor. Large shapes reach a window

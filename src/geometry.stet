@@ -50,6 +50,8 @@ spec fn side(a: Point, b: Point) -> Edge {
   if a.y <= b.y { Edge { top: a, bottom: b } } else { Edge { top: b, bottom: a } }
 }
 
+pub fn Edge.length(self) -> F64 { (@bottom.x - @top.x).hypot(@bottom.y - @top.y) }
+
 // Returns where the edge crosses a height between its ends. Dividing last keeps the answer exact
 // when an edge between whole or half pixels runs through a pixel's center.
 pub fn Edge.x_at(self, y: F64) -> F64 {

@@ -60,6 +60,7 @@ pub fn Outline.of_rings(corners: [List<(F64, F64)>]) -> Outline fails Problem {
 fn has_area(rings: [List<Point>], reach: F64) -> Bool {
   edges =
     rings.flat_map(ring => ring_edges(ring.map(p => Point { x: p.x / reach, y: p.y / reach })))
+  least = max(least_area, least_thickness * edges.sum(edge => edge.length()))
   heights = edges.flat_map(edge => [edge.top.y, edge.bottom.y]).sorted_by(y => y)
   for i in 1..heights.size {
     band = heights[i] - heights[i - 1]
@@ -67,7 +68,7 @@ fn has_area(rings: [List<Point>], reach: F64) -> Bool {
     // A bow tie can be pinched at any one height, so this tries two that no symmetry relates.
     for share in [0.381966011250105, 0.707106781186548] {
       y = heights[i - 1] + band * share
-      if band > 0.0 and band * width_at(edges, y) > least_area { return true }
+      if band > 0.0 and band * width_at(edges, y) > least { return true }
     }
   }
 
@@ -76,6 +77,10 @@ fn has_area(rings: [List<Point>], reach: F64) -> Bool {
 
 // In an outline whose reach is 1, an area below this may be nothing but rounding error.
 const least_area = 1e-14
+
+// Rounding can also part two sides that coincide, so a long perimeter needs this much area for each
+// unit of its length.
+const least_thickness = 1e-15
 
 fn width_at(edges: [Edge], y: F64) -> F64 {
   crossed = edges.filter(edge => edge.top.y <= y < edge.bottom.y)
