@@ -95,6 +95,17 @@ test "an area is lost in rounding at about 10^-14 of the reach squared" {
   expect Outline.polygon([(0.0, 0.0), (1.0, 0.0), (1.0, 1e-15)]) fails :no_area
 }
 
+// Its area is 77 times the least that counts.
+test "a circle in a map's coordinates has area, however finely it's drawn" {
+  count = each(8, 1000)
+  corners = List.filled_by(count, i => {
+    angle = tau * F64(i) / F64(count)
+    (5e5 + 2.0 * angle.cos(), 4e6 + 2.0 * angle.sin())
+  })
+
+  expect Outline.polygon(corners) succeeds
+}
+
 test "numbers that aren't finite are refused" {
   bad = each(F64.nan(), F64.infinity(), -F64.infinity())
   expect Outline.polygon([(0.0, 0.0), (1.0, 0.0), (bad, 1.0)]) fails :bad_point
