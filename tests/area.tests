@@ -1,5 +1,6 @@
 // Checks which outlines are refused, on outlines whose area is known from how they're built.
 
+import math { tau }
 import random { Rng }
 
 import fallen { Outline }
@@ -28,5 +29,35 @@ test "a ring that's traced twice has no area, wherever the corners are on its si
     ring = scribble(edit rng, corners)
     again = subdivided(ring, rng.between(1, 4))
     expect Outline.of_rings([ring, again]) fails :no_area
+  }
+}
+
+fn box(left: F64, top: F64, width: F64, height: F64) -> List<(F64, F64)> {
+  [(left, top), (left + width, top), (left + width, top + height), (left, top + height)]
+}
+
+fn turned(ring: [(F64, F64)], angle: F64) -> List<(F64, F64)> {
+  (cos, sin) = (angle.cos(), angle.sin())
+  ring.map(((x, y)) => (x * cos - y * sin, x * sin + y * cos))
+}
+
+// The boxes reach about 1. They range from long and thin to small and far from their center.
+test "the limit is on the whole area, however many corners or rings it has" (seed: u32) {
+  var rng = random.new(seed)
+  angle = if rng.chance(0.3) { 0.0 } else { tau * rng.float() }
+  length = 0.1.powi(rng.between(0, 6))
+  for (parts, pieces) in [(1, 1), (1, 100), (30, 1), (5, 5)] {
+    for area in [3e-14, 3e-15] {
+      step = length / F64(parts)
+      rings = List.filled_by(parts, i => {
+        subdivided(turned(box(0.0, 1.0 - step * F64(i + 1), area / length, step), angle), pieces)
+      })
+
+      if area > 1e-14 {
+        expect Outline.of_rings(rings) succeeds
+      } else {
+        expect Outline.of_rings(rings) fails :no_area
+      }
+    }
   }
 }
