@@ -55,21 +55,24 @@ pub fn Outline.of_rings(corners: [List<(F64, F64)>]) -> Outline fails Problem {
   Outline { form: :rings(Frozen.of(rings)), reach }
 }
 
-// Looks for some area in each band between two heights that have corners. A signed area wouldn't
-// do, since a bow tie's halves cancel.
+// Adds up the area in each band between two heights that have corners. A signed area wouldn't do,
+// since a bow tie's halves cancel.
 fn has_area(rings: [List<Point>], reach: F64) -> Bool {
   edges =
     rings.flat_map(ring => ring_edges(ring.map(p => Point { x: p.x / reach, y: p.y / reach })))
   least = max(least_area, least_thickness * edges.sum(edge => edge.length()))
   heights = edges.flat_map(edge => [edge.top.y, edge.bottom.y]).sorted_by(y => y)
+  var area = 0.0
   for i in 1..heights.size {
     band = heights[i] - heights[i - 1]
+    if band == 0.0 { continue }
 
     // A bow tie can be pinched at any one height, so this tries two that no symmetry relates.
     for share in [0.381966011250105, 0.707106781186548] {
-      y = heights[i - 1] + band * share
-      if band > 0.0 and band * width_at(edges, y) > least { return true }
+      area += band / 2.0 * width_at(edges, heights[i - 1] + band * share)
     }
+
+    if area > least { return true }
   }
 
   false
