@@ -90,6 +90,15 @@ test "a bow tie has area wherever it's pinched" {
   expect Outline.polygon([(-top, 0.0), (top, 0.0), (-bottom, 50.0), (bottom, 50.0)]) succeeds
 }
 
+// The bow tie is exactly as wide as the square at two heights, where they cancel.
+test "an outline that's pinched shut twice has area" {
+  (first, second) = (0.381966011250105, 0.707106781186548)
+  (top, bottom) = (-first / (second - first), (1.0 - first) / (second - first))
+  upright: List<(F64, F64)> = [(0.0, 0.0), (1.0, 0.0), (1.0, 1.0), (0.0, 1.0)]
+  crossed: List<(F64, F64)> = [(top, 0.0), (1.0 - top, 0.0), (1.0 - bottom, 1.0), (bottom, 1.0)]
+  expect Outline.of_rings([upright, crossed]) succeeds
+}
+
 test "an area is lost in rounding at about 10^-14 of the reach squared" {
   expect Outline.polygon([(0.0, 0.0), (1.0, 0.0), (1.0, 1e-13)]) succeeds
   expect Outline.polygon([(0.0, 0.0), (1.0, 0.0), (1.0, 1e-15)]) fails :no_area
