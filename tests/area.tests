@@ -61,3 +61,40 @@ test "the limit is on the whole area, however many corners or rings it has" (see
     }
   }
 }
+
+// Returns a ring from y = 0 to 1 that has no width at any of some heights. Each side is a sum of
+// some of the lines that pass through x = 0 at those heights, so there the sides meet in pairs.
+fn pinched_at(edit rng: Rng, heights: [F64]) -> List<(F64, F64)> {
+  var sides: List<(F64, F64)> = [(0.0, 0.0)]
+  for height in heights {
+    slope = 0.5 + rng.float()
+    sides += sides.map(((top, bottom)) => (top - slope * height, bottom + slope * (1.0 - height)))
+  }
+
+  var ring = List<(F64, F64)>()
+  for i, (top, bottom) in sides {
+    ends = [(top, 0.0), (bottom, 1.0)]
+    ring.extend([ends[i % 2], ends[1 - i % 2]])
+  }
+
+  ring
+}
+
+// These are the heights at which a program might think of measuring.
+const likely_heights: List<F64> = [
+  0.25,
+  1.0 / 3.0,
+  0.381966011250105,
+  0.434294481903252,
+  0.5,
+  0.707106781186548,
+  0.75,
+]
+
+test "an outline has area wherever it's pinched shut, unless it's given twice" (seed: u32) {
+  var rng = random.new(seed)
+  heights = likely_heights.filter(_ => rng.chance(0.7)) + [rng.float()]
+  ring = pinched_at(edit rng, heights)
+  expect Outline.polygon(ring) succeeds
+  expect Outline.of_rings([ring, ring]) fails :no_area
+}
