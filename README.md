@@ -122,8 +122,8 @@ chord is. They take those as the meaning of "over", rounding included.
 - The defaults, and that the same seed gives the same pile.
 - That `cover` accepts good input and finishes, which depends on chance, and that it changes nothing when it
   refuses bad input.
-- Which outlines are refused. Area is looked for at two heights between each corner and the next one down, so
-  an outline that's built to be pinched shut at both would be refused.
+- Which outlines are refused. One with no area could be accepted if it's traced twice with different
+  corners, and is built to cross itself at the very height where its sides are paired up.
 - The order of a layer's fragments, the list from `covers()`, the sums in `visible_area()` and `area()`, and
   the share that `coverage()` gives. Whole piles are also compared with a painter who works from the bottom
   up, to 3840 by 2160.

@@ -64,14 +64,9 @@ fn has_area(rings: [List<Point>], reach: F64) -> Bool {
   heights = edges.flat_map(edge => [edge.top.y, edge.bottom.y]).sorted_by(y => y)
   var area = 0.0
   for i in 1..heights.size {
-    band = heights[i] - heights[i - 1]
-    if band == 0.0 { continue }
-
-    // A bow tie can be pinched at any one height, so this tries two that no symmetry relates.
-    for share in [0.381966011250105, 0.707106781186548] {
-      area += band / 2.0 * width_at(edges, heights[i - 1] + band * share)
-    }
-
+    (top, bottom) = (heights[i - 1], heights[i])
+    if top == bottom { continue }
+    area += band_area(edges.filter(edge => edge.top.y <= top < edge.bottom.y), top, bottom)
     if area > least { return true }
   }
 
@@ -85,12 +80,20 @@ const least_area = 1e-14
 // unit of its length.
 const least_thickness = 1e-15
 
-fn width_at(edges: [Edge], y: F64) -> F64 {
-  crossed = edges.filter(edge => edge.top.y <= y < edge.bottom.y)
-  xs = crossed.map(edge => edge.x_at(y)).sorted_by(x => x)
-  var width = 0.0
-  for i in 0..xs.size by 2 { width += xs[i + 1] - xs[i] }
-  width
+// Pairs up the edges that run through a band, and measures between each pair at the band's top and
+// bottom. Edges that cross can make the answer too large, but never too small, so no pinch can hide
+// an area.
+fn band_area(edges: [Edge], top: F64, bottom: F64) -> F64 {
+  // No symmetry makes edges cross at this height, so those that coincide are next to each other.
+  y = top + (bottom - top) * 0.434294481903252
+  xs = edges.map(edge => (edge.x_at(y), edge.x_at(top), edge.x_at(bottom))).sorted_by(x => x)
+  var widths = 0.0
+  for i in 0..xs.size by 2 {
+    ((_, left_top, left_bottom), (_, right_top, right_bottom)) = (xs[i], xs[i + 1])
+    widths += (right_top - left_top).abs() + (right_bottom - left_bottom).abs()
+  }
+
+  (bottom - top) * widths / 2.0
 }
 
 internal fn Outline.allows_size(self, size: F64) -> Bool {
