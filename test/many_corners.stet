@@ -24,5 +24,22 @@ fn main() {
     (angle.cos(), angle.sin())
   })
 
-  check("a ring that's given twice", [circle, circle], has_area: false)
+  line = List.filled_by(corners, i => (0.3 * F64(i), 0.7 * F64(i)))
+  trail = List.filled_by(corners, i => (F64(i).sin(), F64(i) / F64(corners) + 1e-4 * F64(i).cos()))
+  dashes = line.chunks(2).map(ends => copy ends)
+  without_area: List<(Str, List<List<(F64, F64)>>)> = [
+    ("a straight line", [line]),
+    ("a trail that's traced out and back", [trail + trail.reversed()]),
+    ("many rings of two corners", dashes),
+    ("a ring that's given twice", [circle, circle]),
+  ]
+
+  check("a circle", [circle], has_area: true)
+  for (title, rings) in without_area {
+    check(title, rings, has_area: false)
+    for y in [-1e6, 1e6] {
+      triangle: List<(F64, F64)> = [(0.0, y), (1e3, y), (0.0, y + 1e3)]
+      check("{title}, with a triangle at {y}", rings + [triangle], has_area: true)
+    }
+  }
 }
