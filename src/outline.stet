@@ -62,11 +62,20 @@ fn has_area(rings: [List<Point>], reach: F64) -> Bool {
     rings.flat_map(ring => ring_edges(ring.map(p => Point { x: p.x / reach, y: p.y / reach })))
   least = max(least_area, least_thickness * edges.sum(edge => edge.length()))
   heights = edges.flat_map(edge => [edge.top.y, edge.bottom.y]).sorted_by(y => y)
-  var area = 0.0
+  waiting = edges.sorted_by(edge => edge.top.y)
+  var area = 0.0, crossing = List<Edge>(), next = 0
   for i in 1..heights.size {
     (top, bottom) = (heights[i - 1], heights[i])
     if top == bottom { continue }
-    area += band_area(edges.filter(edge => edge.top.y <= top < edge.bottom.y), top, bottom)
+
+    // A band has the edges of the one above it, apart from those that start or end between them.
+    while waiting.get(next) is some(edge) and edge.top.y <= top {
+      crossing.push(edge)
+      next += 1
+    }
+
+    crossing.retain(edge => top < edge.bottom.y)
+    area += band_area(crossing, top, bottom)
     if area > least { return true }
   }
 

@@ -39,7 +39,7 @@ fn main() {
     check(title, rings, has_area: false)
     for y in [-1e6, 1e6] {
       triangle: List<(F64, F64)> = [(0.0, y), (1e3, y), (0.0, y + 1e3)]
-      check("{title}, with a triangle at {y}", rings + [triangle], has_area: true)
+      check("{title}, with a triangle at {y}", copy rings + [triangle], has_area: true)
     }
   }
 }
