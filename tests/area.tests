@@ -98,3 +98,38 @@ test "an outline has area wherever it's pinched shut, unless it's given twice" (
   expect Outline.polygon(ring) succeeds
   expect Outline.of_rings([ring, ring]) fails :no_area
 }
+
+// The sides cancel everywhere if, at each corner, an even number of them end along each line.
+fn do_sides_cancel(rings: [List<(Int, Int)>]) -> Bool {
+  var ends = Map<((Int, Int), (Int, Int)), Int>()
+  for ring in rings {
+    for i, from in ring {
+      to = ring[(i + 1) % ring.size]
+      if from == to { continue }
+      (dx, dy) = (to.0 - from.0, to.1 - from.1)
+      divisor = dx.gcd(dy) * if from < to { 1 } else { -1 }
+      for end in [from, to] { ends.increment((end, (dx / divisor, dy / divisor))) }
+    }
+  }
+
+  ends.all((_, count) => count % 2 == 0)
+}
+
+// On so small a grid, sides often overlap, meet at a point or lie flat.
+test "an outline on a grid is refused exactly if all its sides cancel" (seed: u32) {
+  var rng = random.new(seed)
+  for _ in 0..50 {
+    (columns, rows) = (rng.between(2, 4), rng.between(2, 4))
+    var rings = List.filled_by(rng.between(1, 3), _ => {
+      List.filled_by(rng.below(7), _ => (rng.below(columns) - 1, rng.below(rows) + 3))
+    })
+
+    if rng.chance(0.5) { rings.push(rings[0].reversed()) }
+    corners = rings.map(ring => ring.map(((x, y)) => (F64(x), F64(y))))
+    if do_sides_cancel(rings) {
+      expect Outline.of_rings(corners) fails :no_area
+    } else {
+      expect Outline.of_rings(corners) succeeds
+    }
+  }
+}
