@@ -101,12 +101,14 @@ types used in this folder.
 - No shape falls once `coverage()` has reached the goal, and it has when `cover` succeeds. With the default
   goal, every pixel then has an owner.
 - At most `max_drops` shapes fall, and it's `out_of_drops` only if that many did and weren't enough.
+- Each shape that falls adds one to the total of the layers, `hidden_count` and `missed_count`.
 - Each shape is placed just as it was drawn, with the outline and payload of a kind whose weight is above
   0. Its size isn't outside that kind's sizes, and its angle is within 10^-9 of that kind's angles, if
   those are within a million radians of 0.
 
 **Of outlines:**
 - An outline keeps every corner of every ring, and its `reach` is the distance to the farthest of them.
+  A disc's is 1.
 - A footprint has exactly the window's pixels that the shape is over, in reading order. For a polygon, that
   means that an odd number of sides, from all its rings, cross the pixel's row at or left of its center. For
   a disc, it means that the center is on that row's chord.

@@ -16,10 +16,26 @@ type Form = disc | rings(Frozen<List<List<Point>>>)
 pub type Outline { form: Form, pub readonly reach: F64 }
 
 // A true circle of radius 1 around the origin, which stays round at any size.
-pub fn Outline.disc() -> Outline { Outline { form: :disc, reach: 1.0 } }
+pub fn Outline.disc() -> Outline {
+  claim result.form is :disc and result.reach == 1.0
+
+  Outline { form: :disc, reach: 1.0 }
+}
 
 // Makes an outline from a polygon's corners, in either direction. The last joins the first.
 pub fn Outline.polygon(corners: [(F64, F64)]) -> Outline fails Problem {
+  claim if succeeds {
+    (every corner in corners { corner.0.hypot(corner.1) <= result.reach })
+      and any corner in corners { corner.0.hypot(corner.1) == result.reach }
+  }
+
+  claim if succeeds {
+    result.form is :rings(rings)
+      and rings.size == 1
+      and rings[0].size == corners.size
+      and every i, corner in corners { identical((rings[0][i].x, rings[0][i].y), corner) }
+  }
+
   Outline.of_rings([copy corners])
 }
 

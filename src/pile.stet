@@ -118,7 +118,13 @@ pub fn Pile.uncovered(self) -> List<Span> {
 // Returns the record of which layers cover which, in order of `below` and then of `above`.
 pub fn Pile.covers(self) -> List<Cover> { @layers.flat_map(layer => layer.covered_by) }
 
-pub fn Pile.covered_area(self) -> Int { @ground.covered_area }
+pub fn Pile.covered_area(self) -> Int {
+  claim result == range_list(0, @window().height).sum(y => {
+    range_list(0, @window().width).count(x => @owner(x, y) is not none)
+  })
+
+  @ground.covered_area
+}
 
 // Returns the share of the window that's covered, from 0 to 1.
 pub fn Pile.coverage(self) -> F64 {
@@ -268,6 +274,12 @@ pub fn Pile.cover(
         and identical((outline, payload), (kind.outline, kind.payload))
         and fits(placement, kind.sizes, kind.angles)
     }
+  }
+
+  // Every shape that falls is kept or counted.
+  claim if succeeds or fails :out_of_drops {
+    @layers.size + @hidden_count + @missed_count
+      == old (@layers.size + @hidden_count + @missed_count) + Pile.place.calls.size
   }
 
   claim Pile.place.calls.size == Rain.next.calls.size
