@@ -6,6 +6,11 @@
   way each hidden pixel of a shape is put down to exactly one other shape.
 - **Is a shape that touches no pixel "hidden"?** Here it isn't. A shape that falls outside the window,
   or between pixel centers, is counted apart, as missed.
+- **May stopping early leave a small window's corners barer than its middle?** Here it does. Shapes
+  fall evenly, but a pile that has just reached its goal tends to have one that landed well inside.
+  With discs of radius 2 to 6, stopping at half leaves a corner bare 44% of the time in a 10 by 10
+  window, and the middle 30%. At 40 by 40 they're within two points. The other choice is to drop a
+  number of shapes that's fixed beforehand, which is even but can miss the goal.
 
 ## Rules that must always hold
 1. Every covered pixel belongs to the topmost shape over it, and a pixel with no shape over it belongs
@@ -18,12 +23,10 @@
 7. Dropping stops with the first shape that hides enough ground, and not before.
 
 ## Other rules
-- Stopping at a coverage slightly favors the middle of a window that's only a few shapes wide, since
-  the shape that reaches the goal tends to be one that lands well inside. With shapes that reach up to
-  6 pixels, stopping at half leaves a corner bare 48% of the time in a 10 by 10 window and the middle
-  44%. At 40 by 40 they're within one point.
 - A pixel whose center is exactly on a polygon's left or top side is inside it, and one on its right
-  or bottom side isn't. So polygons that share a side have no crack or overlap between them.
+  or bottom side isn't. So polygons that share a side have no crack or overlap between them, if its
+  ends land on exactly the same numbers. Tiles that are turned, even by half a turn, or have a size
+  such as 2.2, may be rounded apart at a pixel whose center is on the seam.
 - A pixel whose center is exactly on the left half of a disc's rim is inside it. One on the right half,
   or at the very top or bottom, isn't.
 - An outline that encloses no area is refused, since it could never cover anything. So is one whose

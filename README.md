@@ -44,7 +44,7 @@ The demo draws `leaves`, `terrazzo` or a gray test `chart`, and is a good place 
 ## What you supply
 | | |
 |-|-|
-| `Window(width, height)` | Pixel (0, 0) is at the top left. It can have up to 2^32 - 1 pixels. |
+| `Window(width, height)` | Pixel (0, 0) is at the top left. It can have up to 2^32 - 1 pixels, and a pile takes at least 8 bytes for each. |
 | `Outline.polygon(corners)`, `Outline.of_rings(rings)`, `Outline.disc()` | Draw it around (0, 0), which is the center that it turns about. A ring inside another is a hole (the even-odd rule). |
 | `Kind { outline, payload, sizes, angles, weight }` | One sort of shape. The payload is any value of yours, and is copied for each shape that's kept. `weight` says how often the kind falls, compared with the others, and is 1 by default. |
 | `Sizes { smallest, largest, falloff }` | Pixels for each unit of the outline, so a disc's size is its radius. A size's chance goes as `size^-falloff`. The default, 0, is uniform, and 3 looks the same at any zoom. |
@@ -53,8 +53,9 @@ The demo draws `leaves`, `terrazzo` or a gray test `chart`, and is a good place 
 `pile.cover(kinds, edit rng, coverage, max_drops)` drops shapes until that share of the window is
 covered, which by default is all of it. They fall as if on an endless floor, so those centered outside
 the window are included when they reach in. The same inputs and seed give the same pile. Call it again
-to cover more, or to put other kinds underneath. Shapes much smaller than a pixel can take almost
-forever, so if the sizes come from outside, pass `max_drops`, and it fails with `out_of_drops` there.
+to cover more, or to put other kinds underneath. Shapes that are much smaller or thinner than a pixel,
+or drawn far from (0, 0), can take almost forever. So if the sizes or outlines come from outside, pass
+`max_drops`, and it fails with `out_of_drops` there.
 
 `pile.place(outline, Placement { x, y, size, angle }, payload)` slips in one shape where you choose,
 and returns `:kept(index)`, `:hidden` or `:missed`.
@@ -75,7 +76,8 @@ Bad input fails with a `Problem`, and changes nothing.
 
 Covering all of a 3840 by 2160 window took 0.5 seconds with discs of radius 2 to 500 (850,000 drops),
 and 4 seconds with stars of 3 to 6 (3.6 million drops). bench/main.stet times those. A window
-of 16,384 by 16,384 took 21 seconds and 2.2 GB, with discs of radius 4 to 500.
+of 16,384 by 16,384 took 21 seconds and 2.2 GB, with discs of radius 4 to 500. Rows of millions of pixels
+are slow: with discs of radius 1 to 3, one row of 16 million took 3 minutes, and 4000 by 4000 took 6 seconds.
 
 ## What's proved
 These hold for every call that returns, so they don't rule out a panic. They're checked for the payload
@@ -124,8 +126,9 @@ chord is. They take those as the meaning of "over", rounding included.
 - The defaults, and that the same seed gives the same pile.
 - That `cover` accepts good input and finishes, which depends on chance, and that it changes nothing when it
   refuses bad input.
-- Which outlines are refused. One with no area could be accepted if it's traced twice with different
-  corners, and is built to cross itself at the very height where its sides are paired up.
+- Which outlines are refused. They're compared with an exact rule on small grids, and with known areas near
+  the limit. One with no area can still be accepted if it's traced twice with different corners, and is
+  built to cross itself at the very height where its sides are paired up.
 - The order of a layer's fragments, the list from `covers()`, the sums in `visible_area()` and `area()`, and
   the share that `coverage()` gives. Whole piles are also compared with a painter who works from the bottom
   up, to 3840 by 2160.
