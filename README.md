@@ -44,7 +44,7 @@ The demo draws `leaves`, `terrazzo` or a gray test `chart`, and is a good place 
 ## What you supply
 | | |
 |-|-|
-| `Window(width, height)` | Pixel (0, 0) is at the top left. It can have up to 2^32 - 1 pixels, and a pile takes at least 8 bytes for each. |
+| `Window(width, height)` | Pixel (0, 0) is at the top left. It can have up to 2^32 - 1 pixels, and a pile takes at least 5 bytes for each. |
 | `Outline.polygon(corners)`, `Outline.of_rings(rings)`, `Outline.disc()` | Draw it around (0, 0), which is the center that it turns about. A ring inside another is a hole (the even-odd rule). |
 | `Kind { outline, payload, sizes, angles, weight }` | One sort of shape. The payload is any value of yours, and is copied for each shape that's kept. `weight` says how often the kind falls, compared with the others, and is 1 by default. |
 | `Sizes { smallest, largest, falloff }` | Pixels for each unit of the outline, so a disc's size is its radius. A size's chance goes as `size^-falloff`. The default, 0, is uniform, and 3 looks the same at any zoom. |
