@@ -1,28 +1,34 @@
 # Notes
 
 ## Open questions
-- **When does one shape "cover" another?** Here, when it's the one that you see at some pixel of the
-  other. Two shapes that overlap only underneath a third aren't recorded as covering each other. That
-  way each hidden pixel of a shape is put down to exactly one other shape.
-- **Is a shape that touches no pixel "hidden"?** Here it isn't. A shape that falls outside the window,
-  or between pixel centers, is counted apart, as missed.
-- **May stopping early leave a small window's corners barer than its middle?** Here it does. Shapes
-  fall evenly, but a pile that has just reached its goal tends to have one that landed well inside.
-  With discs of radius 2 to 6, stopping at half leaves a corner bare 44% of the time in a 10 by 10
-  window, and the middle 30%. At 40 by 40 they're within two points. The other choice is to drop a
-  number of shapes that's fixed beforehand, which is even but can miss the goal.
+- **Which copy's center is "nearest the top"?** Here it's the highest, even if that's above the
+  window. Measuring to the window's top edge instead would make a texture depend on where the tile
+  is cut, against rule 8.
 
 ## Rules that must always hold
 1. Every covered pixel belongs to the topmost shape over it, and a pixel with no shape over it belongs
-   to nobody.
+   to nobody. Where a window wraps, a shape is over a pixel if any of its copies is.
 2. Adding shapes never changes a pixel's owner, or anything else about the shapes already there.
-3. A shape's fragments are exactly the pixels that it owns, in connected pieces.
+3. A shape's fragments are exactly the pixels that it owns, in connected pieces. Pixels that face each
+   other over a wrapping edge are side to side.
 4. The record of covers names exactly the shapes that are seen over each shape.
 5. A shape is kept if any of it shows. Otherwise it's counted and discarded.
-6. Shapes fall as thickly on the edges and corners of the window as on its middle, in the same mix.
+6. Shapes fall as thickly on the edges and corners of the window as on its middle, in the same mix,
+   whether or not those edges wrap.
 7. Dropping stops with the first shape that hides enough ground, and not before.
+8. A tile has no seam. Moving every shape by the same whole number of pixels, in a direction that
+   wraps, only rolls the picture around. Rounding aside, each layer keeps its area, its covers and its
+   number of fragments.
 
 ## Other rules
+- To cover a shape is to be seen over it. Two shapes that overlap only underneath a third don't cover
+  each other, so each hidden pixel of a shape is put down to exactly one other shape.
+- A shape that's over no pixel is missed, and not hidden. It may have fallen outside the window, or
+  between pixel centers.
+- Stopping early may leave a small window barer at edges that don't wrap, since a pile that has just
+  reached its goal tends to have a shape that landed well inside. With discs of radius 2 to 6, stopping
+  at half leaves a corner bare 44% of the time in a 10 by 10 window, and the middle 30%. At 40 by 40
+  they're within two points.
 - A pixel whose center is exactly on a polygon's left or top side is inside it, and one on its right
   or bottom side isn't. So polygons that share a side have no crack or overlap between them, if its
   ends land on exactly the same numbers. Tiles that are turned, even by half a turn, or have a size
@@ -33,6 +39,15 @@
   area is lost in rounding, at about 10^-14 of its reach squared, or 10^-15 of its reach times its
   perimeter if that's more.
 - A shape may reach at most 10^12 pixels from its center, beyond which floats can't place its edges
-  well.
+  well. It may also reach at most the window's width if that wraps across, and at most its height if
+  it wraps down. A kind whose largest size reaches farther is refused, even if its weight is 0.
 - Weights and sizes describe the shapes that fall on a patch of floor. Large shapes reach a window
-  from farther away, so more of them than that turn up among its layers.
+  from farther away, so more of them than that turn up among its layers. In a direction that
+  wraps, centers fall within the window, and large shapes get no such extra chance.
+- A shape that wraps is still one shape: one layer with its placement as given, counted once, with one
+  cover for each shape that's seen over it. Its copies make no hole where they overlap, and don't cover
+  each other.
+- A pixel beyond a wrapping edge has the owner, and the place on an outline, of the pixel that it
+  repeats. One beyond any other edge has neither.
+- Where several copies of a shape are over a pixel, its place on the outline comes from the one whose
+  center is highest, and of those the leftmost.
