@@ -1,7 +1,7 @@
 // The form of a shape, before it's given a place, a size and an angle.
 
 import ./geometry { Edge, Placement, Point, ring_edges, sides }
-import ./pixels { Span, Window, are_in_reading_order, has_pixel }
+import ./pixels { Region, Span, Window, are_in_reading_order, has_pixel }
 import ./problem { Problem }
 import ./raster
 
@@ -137,10 +137,11 @@ pub fn Outline.footprint(self, placement: Placement, window: Window) -> List<Spa
 
   is_finite = placement.x.is_finite() and placement.y.is_finite() and placement.angle.is_finite()
   if not is_finite or not @allows_size(placement.size) { fail :bad_placement }
+  region = Region { left: 0, top: 0, right: window.width, bottom: window.height }
   match @form {
-    :disc => raster.disc_spans(Point { x: placement.x, y: placement.y }, placement.size, window)
+    :disc => raster.disc_spans(Point { x: placement.x, y: placement.y }, placement.size, region)
     :rings(rings) => {
-      raster.polygon_spans(rings.flat_map(ring => ring_edges(placement.to_window(ring))), window)
+      raster.polygon_spans(rings.flat_map(ring => ring_edges(placement.to_window(ring))), region)
     }
   }
 }

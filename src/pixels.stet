@@ -25,6 +25,13 @@ internal fn Window.holds(self, span: Span) -> Bool {
   0 <= span.y < @height and 0 <= span.start < span.end <= @width
 }
 
+// A rectangle of pixels, which leaves out `right` and `bottom`. It may stick out of a window by up
+// to the window's own width and height.
+pub data Region { left: Int, top: Int, right: Int, bottom: Int }
+  where -max_area <= left <= right <= 2 * max_area and -max_area <= top <= bottom <= 2 * max_area
+
+pub spec fn Region.has(self, x: Int, y: Int) -> Bool { @left <= x < @right and @top <= y < @bottom }
+
 // The pixels of row y from `start` up to, but not including, `end`.
 pub data Span { y: Int, start: Int, end: Int }
 

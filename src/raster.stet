@@ -1,32 +1,32 @@
-// Finds the pixels that a shape is over, which are those whose centers are inside it.
+// Finds the pixels of a region that a shape is over, which are those whose centers are inside it.
 
 part proofs/raster
 
 import ./geometry { Edge, Point }
-import ./pixels { Span, Window, are_in_reading_order, has_pixel }
+import ./pixels { Region, Span, are_in_reading_order, has_pixel }
 
 // Returns the pixels inside some closed rings of edges, by the even-odd rule, in reading order.
-pub fn polygon_spans(edges: [Edge], window: Window) -> List<Span> {
+pub fn polygon_spans(edges: [Edge], region: Region) -> List<Span> {
   claim are_in_reading_order(result)
   claim every x: Int, y: Int {
-    has_pixel(result, x, y) == (window.has(x, y) and is_in_polygon(edges, x, y))
+    has_pixel(result, x, y) == (region.has(x, y) and is_in_polygon(edges, x, y))
   }
 
-  crossed = edges.map(edge => rows_between(edge.top.y, edge.bottom.y, window))
-  prove are_rows_of(crossed, edges, window)
+  crossed = edges.map(edge => rows_between(edge.top.y, edge.bottom.y, region))
+  prove are_rows_of(crossed, edges, region)
   first_row = crossed.min_by(rows => rows.start)?.start else return []
   end_row = crossed.max_by(rows => rows.end)?.end else return []
 
   prove every x: Int, y: Int {
-    first_row <= y < end_row or not (window.has(x, y) and is_in_polygon(edges, x, y))
+    first_row <= y < end_row or not (region.has(x, y) and is_in_polygon(edges, x, y))
   }
 
   // This is a counting sort of the crossings by row. Each row's cursor starts where its crossings
   // begin in `columns`, and so finishes where they end.
   var cursors = count_by_row(crossed, first_row, end_row)
   spec counts = cursors
-  prove every r, count in counts { count == crossings(edges, first_row + r, window).size } by {
-    count_crossings(crossed, edges, first_row + r, window)
+  prove every r, count in counts { count == crossings(edges, first_row + r, region).size } by {
+    count_crossings(crossed, edges, first_row + r, region)
   }
 
   total = replace_with_starts(edit cursors)
@@ -34,31 +34,32 @@ pub fn polygon_spans(edges: [Edge], window: Window) -> List<Span> {
   var columns = List.filled(total, 0)
   for i, edge in edges {
     invariant every r, start in starts {
-      is_run(columns, start, cursors[r], crossings(edges[..i], first_row + r, window))
+      is_run(columns, start, cursors[r], crossings(edges[..i], first_row + r, region))
     }
 
     // No row's crossings run over into the next row's.
     prove every r, count in counts {
-      crossings(edges[..i + 1], first_row + r, window).size <= count
+      crossings(edges[..i + 1], first_row + r, region).size <= count
     } by {
-      crossings_grow(edges, i + 1, first_row + r, window)
+      crossings_grow(edges, i + 1, first_row + r, region)
     }
 
     prove every r in 0..starts.size {
-      crossings(edges[..i + 1], first_row + r, window)
-        == crossings(edges[..i], first_row + r, window) + crossing(edge, first_row + r, window)
+      crossings(edges[..i + 1], first_row + r, region)
+        == crossings(edges[..i], first_row + r, region) + crossing(edge, first_row + r, region)
     }
 
     for y in crossed[i].start..crossed[i].end {
       invariant every r, start in starts {
         if first_row + r < y {
-          is_run(columns, start, cursors[r], crossings(edges[..i + 1], first_row + r, window))
+          is_run(columns, start, cursors[r], crossings(edges[..i + 1], first_row + r, region))
         } else {
-          is_run(columns, start, cursors[r], crossings(edges[..i], first_row + r, window))
+          is_run(columns, start, cursors[r], crossings(edges[..i], first_row + r, region))
         }
       }
 
-      columns[cursors[y - first_row]] = first_pixel_from(edge.x_at(F64(y) + 0.5), window.width)
+      columns[cursors[y - first_row]] =
+        first_pixel_from(edge.x_at(F64(y) + 0.5), region.left, region.right)
       cursors[y - first_row] += 1
     }
   }
@@ -68,26 +69,26 @@ pub fn polygon_spans(edges: [Edge], window: Window) -> List<Span> {
   for i, end in cursors {
     invariant columns.size == total and (i == starts.size or begin == starts[i])
     invariant every r in i..starts.size {
-      is_run(columns, starts[r], cursors[r], crossings(edges, first_row + r, window))
+      is_run(columns, starts[r], cursors[r], crossings(edges, first_row + r, region))
     }
 
     invariant every x: Int, y: Int {
       has_pixel(spans, x, y)
-        == (y < first_row + i and window.has(x, y) and is_in_polygon(edges, x, y))
+        == (y < first_row + i and region.has(x, y) and is_in_polygon(edges, x, y))
     }
 
-    prove columns[begin..end] == crossings(edges, first_row + i, window)
-    prove every x in 0..window.width {
+    prove columns[begin..end] == crossings(edges, first_row + i, region)
+    prove every x in region.left..region.right {
       (count_up_to(columns[begin..end], x) % 2 == 1)
-        == (window.has(x, first_row + i) and is_in_polygon(edges, x, first_row + i))
+        == (region.has(x, first_row + i) and is_in_polygon(edges, x, first_row + i))
     } by {
-      count_left(edges, x, first_row + i, window)
+      count_left(edges, x, first_row + i, region)
     }
 
-    // Left of the window there are no crossings, and right of it there's an even number.
-    prove every x: Int { x >= 0 or count_up_to(columns[begin..end], x) == 0 }
+    // Left of the region there are no crossings, and right of it there's an even number.
+    prove every x: Int { x >= region.left or count_up_to(columns[begin..end], x) == 0 }
     prove every x: Int {
-      x < window.width or count_up_to(columns[begin..end], x) == end - begin
+      x < region.right or count_up_to(columns[begin..end], x) == end - begin
     }
 
     add_row(edit spans, first_row + i, edit columns[begin..end])
@@ -149,26 +150,26 @@ fn add_row(edit spans: List<Span>, y: Int, edit columns: [Int]) {
   }
 }
 
-pub fn disc_spans(center: Point, radius: F64, window: Window) -> List<Span> {
+pub fn disc_spans(center: Point, radius: F64, region: Region) -> List<Span> {
   claim are_in_reading_order(result)
   claim every x: Int, y: Int {
-    has_pixel(result, x, y) == (window.has(x, y) and is_in_disc(center, radius, x, y))
+    has_pixel(result, x, y) == (region.has(x, y) and is_in_disc(center, radius, x, y))
   }
 
   var spans = List<Span>()
-  rows = rows_between(center.y - radius, center.y + radius, window)
+  rows = rows_between(center.y - radius, center.y + radius, region)
   spans.reserve(rows.end - rows.start)
   for y in rows.start..rows.end {
     invariant every px: Int, py: Int {
       has_pixel(spans, px, py)
-        == (py < y and window.has(px, py) and is_in_disc(center, radius, px, py))
+        == (py < y and region.has(px, py) and is_in_disc(center, radius, px, py))
     }
 
     rise = (F64(y) + 0.5 - center.y).abs()
     if rise >= radius { continue }
     half_width = ((radius - rise) * (radius + rise)).sqrt()
-    start = first_pixel_from(center.x - half_width, window.width)
-    end = first_pixel_from(center.x + half_width, window.width)
+    start = first_pixel_from(center.x - half_width, region.left, region.right)
+    end = first_pixel_from(center.x + half_width, region.left, region.right)
     add_span(edit spans, Span { y, start, end })
   }
 
@@ -202,23 +203,26 @@ fn add_span(edit spans: List<Span>, span: Span) {
 data Rows { start: Int, end: Int }
 
 // Returns the rows whose centers are at or below `top`, and above `bottom`.
-fn rows_between(top: F64, bottom: F64, window: Window) -> Rows {
-  Rows { start: first_pixel_from(top, window.height), end: first_pixel_from(bottom, window.height) }
+fn rows_between(top: F64, bottom: F64, region: Region) -> Rows {
+  Rows {
+    start: first_pixel_from(top, region.top, region.bottom),
+    end: first_pixel_from(bottom, region.top, region.bottom),
+  }
 }
 
-// Returns the first of `count` pixels whose center is at or past a position, or `count` if none is.
-fn first_pixel_from(position: F64, count: Size) -> Int {
-  require count < 1 << 32
-  claim 0 <= result <= count
-  claim every pixel in 0..count { (pixel < result) == is_before(pixel, position) }
+// Returns the first pixel in `start..end` whose center is at or past a position, or else `end`.
+fn first_pixel_from(position: F64, start: Int, end: Int) -> Int {
+  require -(1 << 32) < start <= end < 1 << 33
+  claim start <= result <= end
+  claim every pixel in start..end { (pixel < result) == is_before(pixel, position) }
 
-  prove every pixel in 0..count {
+  prove every pixel in start..end {
     (F64(pixel) < (position - 0.5).ceil()) == is_before(pixel, position)
   } by {
     ceil_passes(position - 0.5, pixel)
   }
 
-  (position - 0.5).ceil().to_int_clamped(0, count)
+  (position - 0.5).ceil().to_int_clamped(start, end)
 }
 
 // Says that the center of a column or a row comes before a position.

@@ -4,31 +4,31 @@ part of raster
 
 spec fn Rows.has(self, y: Int) -> Bool { @start <= y < @end }
 
-spec fn crosses(edge: Edge, y: Int, window: Window) -> Bool {
-  0 <= y < window.height and is_within(y, edge.top.y, edge.bottom.y)
+spec fn crosses(edge: Edge, y: Int, region: Region) -> Bool {
+  region.top <= y < region.bottom and is_within(y, edge.top.y, edge.bottom.y)
 }
 
-spec fn are_rows_of(crossed: [Rows], edges: [Edge], window: Window) -> Bool {
+spec fn are_rows_of(crossed: [Rows], edges: [Edge], region: Region) -> Bool {
   crossed.size == edges.size and every i, rows in crossed {
-    every y: Int { rows.has(y) == crosses(edges[i], y, window) }
+    every y: Int { rows.has(y) == crosses(edges[i], y, region) }
   }
 }
 
 // The column at which an edge crosses a row, if it does.
-spec fn crossing(edge: Edge, y: Int, window: Window) -> [Int] {
-  if crosses(edge, y, window) {
-    [first_pixel_from(edge.x_at(F64(y) + 0.5), window.width)]
+spec fn crossing(edge: Edge, y: Int, region: Region) -> [Int] {
+  if crosses(edge, y, region) {
+    [first_pixel_from(edge.x_at(F64(y) + 0.5), region.left, region.right)]
   } else {
     []
   }
 }
 
 // The columns at which some edges cross a row, in the edges' order.
-spec fn crossings(edges: [Edge], y: Int, window: Window) -> [Int] {
-  claim every column in result { 0 <= column <= window.width }
+spec fn crossings(edges: [Edge], y: Int, region: Region) -> [Int] {
+  claim every column in result { region.left <= column <= region.right }
 
   last = edges.last() else return []
-  crossings(edges[..edges.size - 1], y, window) + crossing(last, y, window)
+  crossings(edges[..edges.size - 1], y, region) + crossing(last, y, region)
 }
 
 spec fn count_up_to(columns: [Int], x: Int) -> Int { columns.count(column => column <= x) }
@@ -56,40 +56,40 @@ spec fn are_starts(starts: [Int], counts: [Int], total: Int) -> Bool {
     }
 }
 
-proof fn crossings_grow(edges: [Edge], count: Int, y: Int, window: Window) {
+proof fn crossings_grow(edges: [Edge], count: Int, y: Int, region: Region) {
   require 0 <= count <= edges.size
-  claim crossings(edges[..count], y, window).size <= crossings(edges, y, window).size
+  claim crossings(edges[..count], y, region).size <= crossings(edges, y, region).size
 
-  if count < edges.size { crossings_grow(edges[..edges.size - 1], count, y, window) }
+  if count < edges.size { crossings_grow(edges[..edges.size - 1], count, y, region) }
 }
 
-proof fn count_crossings(crossed: [Rows], edges: [Edge], y: Int, window: Window) {
+proof fn count_crossings(crossed: [Rows], edges: [Edge], y: Int, region: Region) {
   require crossed.size == edges.size,
-    every i, rows in crossed { rows.has(y) == crosses(edges[i], y, window) }
-  claim crossed.count(rows => rows.has(y)) == crossings(edges, y, window).size
+    every i, rows in crossed { rows.has(y) == crosses(edges[i], y, region) }
+  claim crossed.count(rows => rows.has(y)) == crossings(edges, y, region).size
 
   if edges.size > 0 {
-    count_crossings(crossed[..edges.size - 1], edges[..edges.size - 1], y, window)
+    count_crossings(crossed[..edges.size - 1], edges[..edges.size - 1], y, region)
   }
 }
 
-proof fn count_left(edges: [Edge], x: Int, y: Int, window: Window) {
-  require window.has(x, y)
-  claim count_up_to(crossings(edges, y, window), x)
+proof fn count_left(edges: [Edge], x: Int, y: Int, region: Region) {
+  require region.has(x, y)
+  claim count_up_to(crossings(edges, y, region), x)
     == edges.count(edge => passes_left_of(edge, x, y))
 
-  if edges.size > 0 { count_left(edges[..edges.size - 1], x, y, window) }
+  if edges.size > 0 { count_left(edges[..edges.size - 1], x, y, region) }
 }
 
 // Rounding up never carries a number past a whole one.
 proof fn ceil_passes(t: F64, whole: Int) {
-  require 0 <= whole < 1 << 32
+  require -(1 << 32) < whole < 1 << 33
   claim (F64(whole) < t.ceil()) == (F64(whole) < t)
 
   // The prover knows that rounding up twice changes nothing, so `whole` is made by rounding up.
-  if 0.0 < t <= F64(whole) {
+  if -1e10 < t <= F64(whole) {
     below = F64(whole) - 0.5
-    prove 0.0 < below < 1e10
+    prove -1e10 < below < 1e10
     prove F64(below.ceil().to_int_clamped()) == below.ceil()
     prove below.ceil().to_int_clamped() == whole
     prove below.ceil() == F64(whole)
@@ -99,6 +99,6 @@ proof fn ceil_passes(t: F64, whole: Int) {
 }
 
 proof fn ceil_keeps_order(low: F64, high: F64) {
-  require 0.0 < low <= high < 1e10
+  require -1e10 < low <= high < 1e10
   claim low.ceil() <= high.ceil()
 }
