@@ -12,6 +12,7 @@ import ./src/pixels
 import ./src/problem
 import ./src/rain
 import ./src/sizes
+import ./src/tiling
 
 pub type Angles = rain.Angles
 pub type Cover = covers.Cover
@@ -27,3 +28,4 @@ pub type Problem = problem.Problem
 pub type Sizes = sizes.Sizes
 pub type Span = pixels.Span
 pub type Window = pixels.Window
+pub type Wrap = tiling.Wrap

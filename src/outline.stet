@@ -4,6 +4,7 @@ import ./geometry { Edge, Placement, Point, ring_edges, sides }
 import ./pixels { Region, Span, Window, are_in_reading_order, has_pixel }
 import ./problem { Problem }
 import ./raster
+import ./tiling { Tiling, Wrap, fold, repeats }
 
 // How many pixels a shape may reach from its center. That far out, an F64 can still place an edge
 // to a thousandth of a pixel.
@@ -121,23 +122,48 @@ fn band_area(edges: [Edge], top: F64, bottom: F64) -> F64 {
   (bottom - top) * widths / 2.0
 }
 
-internal fn Outline.allows_size(self, size: F64) -> Bool {
-  size > 0.0 and size * @reach <= max_reach
+internal fn Outline.allows_size(self, size: F64, tiling: Tiling) -> Bool {
+  size > 0.0 and size * @reach <= max_reach and tiling.allows_reach(size * @reach)
 }
 
-// Returns all the window's pixels that the shape is over, hidden or not, in reading order.
-pub fn Outline.footprint(self, placement: Placement, window: Window) -> List<Span> fails Problem {
-  claim succeeds == @allows(placement)
+// Returns all the window's pixels that the shape is over, hidden or not, in reading order. In a
+// direction that wraps, those are the pixels that any of its copies is over, once each.
+pub fn Outline.footprint(
+  self,
+  placement: Placement,
+  window: Window,
+  wrap: Wrap = :neither,
+) -> List<Span> fails Problem {
+  claim succeeds == (@allows(placement) and @fits_tile(placement.size, window, wrap))
   claim if succeeds { are_in_reading_order(result) }
   claim if succeeds {
+    every x: Int, y: Int {
+      has_pixel(result, x, y) == @is_over_in(placement, Tiling { window, wrap }, x, y)
+    }
+  }
+
+  claim if succeeds and wrap is :neither {
     every x: Int, y: Int {
       has_pixel(result, x, y) == (window.has(x, y) and @is_over(placement, x, y))
     }
   }
 
+  tiling = Tiling { window, wrap }
   is_finite = placement.x.is_finite() and placement.y.is_finite() and placement.angle.is_finite()
-  if not is_finite or not @allows_size(placement.size) { fail :bad_placement }
-  region = Region { left: 0, top: 0, right: window.width, bottom: window.height }
+  if not is_finite or not @allows_size(placement.size, tiling) { fail :bad_placement }
+
+  home = tiling.home(placement)
+  region = tiling.region(home, home.size * @reach)
+  spans = @spans_in(home, region)
+  if window.encloses(region) { spans } else { fold(spans, window) }
+}
+
+fn Outline.spans_in(self, placement: Placement, region: Region) -> List<Span> {
+  claim are_in_reading_order(result)
+  claim every x: Int, y: Int {
+    has_pixel(result, x, y) == (region.has(x, y) and @is_over(placement, x, y))
+  }
+
   match @form {
     :disc => raster.disc_spans(Point { x: placement.x, y: placement.y }, placement.size, region)
     :rings(rings) => {
@@ -155,7 +181,38 @@ pub spec fn Outline.allows(self, placement: Placement) -> Bool {
     and placement.size * @reach <= 1e12
 }
 
-// Says that the center of a pixel is inside the shape.
+// Says that a shape reaches no farther than the window is long, in each direction that wraps.
+pub spec fn Outline.fits_tile(self, size: F64, window: Window, wrap: Wrap) -> Bool {
+  (if wrap is :across | :both { size * @reach <= F64(window.width) } else { true })
+    and if wrap is :down | :both { size * @reach <= F64(window.height) } else { true }
+}
+
+// Says that a pixel is in the window, and that some copy of the shape is over it. A copy is over a
+// pixel if the home copy is over the same pixel of another tile.
+internal spec fn Outline.is_over_in(
+  self,
+  placement: Placement,
+  tiling: Tiling,
+  x: Int,
+  y: Int,
+) -> Bool {
+  tiling.window.has(x, y) and any row in repeats(y, tiling.window.height) {
+    any column in repeats(x, tiling.window.width) { @is_home_over(placement, tiling, column, row) }
+  }
+}
+
+internal spec fn Outline.is_home_over(
+  self,
+  placement: Placement,
+  tiling: Tiling,
+  x: Int,
+  y: Int,
+) -> Bool {
+  home = tiling.home(placement)
+  tiling.region(home, home.size * @reach).has(x, y) and @is_over(home, x, y)
+}
+
+// Says that the center of a pixel is inside the shape, leaving aside any copies.
 pub spec fn Outline.is_over(self, placement: Placement, x: Int, y: Int) -> Bool {
   opaque
   match @form {

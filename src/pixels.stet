@@ -25,6 +25,10 @@ internal fn Window.holds(self, span: Span) -> Bool {
   0 <= span.y < @height and 0 <= span.start < span.end <= @width
 }
 
+internal fn Window.encloses(self, region: Region) -> Bool {
+  0 <= region.left and region.right <= @width and 0 <= region.top and region.bottom <= @height
+}
+
 // A rectangle of pixels, which leaves out `right` and `bottom`. It may stick out of a window by up
 // to the window's own width and height.
 pub data Region { left: Int, top: Int, right: Int, bottom: Int }

@@ -11,13 +11,17 @@ pub type Problem =
   | bad_coverage
   | out_of_drops
 
+// This limit has no case of its own, since a new one would break callers that match on them all.
+const tile_limit = "at most the window's width if it wraps across, and its height if it wraps down"
+
 Problem is Shown {
   fn text(self) -> Text {
     match self {
       :bad_window => "a window has to have from 1 to 2^32 - 1 pixels"
       :bad_point => "an outline's points have to be finite"
       :no_area => "the outline encloses no area"
-      :bad_placement => "a placement has to be finite, with a size above 0 and a reach up to 10^12"
+      :bad_placement =>
+        "a placement has to be finite, with a size above 0 and a reach up to 10^12 ({tile_limit})"
       :bad_sizes(i) =>
         "kind {i}'s sizes have to be finite, above 0, in order and reach at most 10^12"
       :bad_angles(i) => "kind {i}'s angles have to be finite and in order"

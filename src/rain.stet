@@ -17,6 +17,7 @@ import ./outline { Outline }
 import ./pixels { Window }
 import ./problem { Problem }
 import ./sizes { Sizes }
+import ./tiling { Tiling }
 
 // A range of angles, in radians clockwise, which are all equally likely.
 pub data Angles { least: F64 = 0.0, most: F64 = tau }
@@ -41,7 +42,8 @@ pub data Drop { kind: Int, placement: Placement }
 
 pub fn Rain.new<T: Owned>(kinds: [Kind<T>], window: Window) -> Rain fails Problem {
   claim succeeds
-    == ((every kind in kinds { kind.is_valid() }) and any kind in kinds { kind.weight > 0.0 })
+    == ((every kind in kinds { kind.is_valid(Tiling { window, wrap: :neither }) })
+      and any kind in kinds { kind.weight > 0.0 })
   claim if succeeds {
     result.window == window and every source in result.sources { source.is_from(kinds) }
   }
@@ -57,7 +59,7 @@ pub fn Rain.new<T: Owned>(kinds: [Kind<T>], window: Window) -> Rain fails Proble
     invariant log_chances.size == sources.size
     invariant every i in 0..index { kinds[i].weight <= 0.0 or has_kind(sources, i) }
 
-    check(kind, index)
+    check(kind, index, Tiling { window, wrap: :neither })
     if kind.weight == 0.0 { continue }
 
     reach = kind.outline.reach
@@ -91,9 +93,9 @@ pub fn Rain.new<T: Owned>(kinds: [Kind<T>], window: Window) -> Rain fails Proble
   Rain { window, sources, totals }
 }
 
-spec fn Kind.is_valid(self) -> Bool {
+spec fn Kind.is_valid(self, tiling: Tiling) -> Bool {
   @sizes.is_valid()
-    and @outline.allows_size(@sizes.largest)
+    and @outline.allows_size(@sizes.largest, tiling)
     and @angles.least <= @angles.most
     and (@angles.most - @angles.least).is_finite()
     and 0.0 <= @weight < F64.infinity()
@@ -111,10 +113,10 @@ spec fn has_kind(sources: [Source], kind: Int) -> Bool {
   any source in sources { source.kind == kind }
 }
 
-fn check<T: Owned>(kind: Kind<T>, index: Int) fails Problem {
-  claim succeeds == kind.is_valid()
+fn check<T: Owned>(kind: Kind<T>, index: Int, tiling: Tiling) fails Problem {
+  claim succeeds == kind.is_valid(tiling)
 
-  if not kind.sizes.is_valid() or not kind.outline.allows_size(kind.sizes.largest) {
+  if not kind.sizes.is_valid() or not kind.outline.allows_size(kind.sizes.largest, tiling) {
     fail :bad_sizes(index)
   }
 

@@ -1,0 +1,109 @@
+// Windows that repeat across a floor.
+//
+// A shape's copies are never drawn one by one. The copy that's centered in the window is drawn
+// whole, and what sticks out is folded back in. That moves whole pixels, so rounding can't open a
+// seam.
+
+import ./geometry { Placement }
+import ./pixels { Region, Span, Window, are_in_reading_order, has_pixel }
+
+// The directions in which a window repeats. Across is left to right, and down is top to bottom.
+pub table Wrap | is_across: Bool | is_down: Bool {
+  neither      | false           | false
+  across       | true            | false
+  down         | false           | true
+  both         | true            | true
+}
+
+pub data Tiling { window: Window, wrap: Wrap }
+
+// Within this limit, a shape that's centered in the window reaches no farther than the next tile.
+pub fn Tiling.allows_reach(self, reach: F64) -> Bool {
+  (not @wrap.is_across or reach <= F64(@window.width))
+    and (not @wrap.is_down or reach <= F64(@window.height))
+}
+
+// Returns the copy whose center is within the window, in each direction that wraps.
+pub fn Tiling.home(self, placement: Placement) -> Placement {
+  Placement {
+    ..placement,
+    x: if @wrap.is_across { placement.x.floor_mod(F64(@window.width)) } else { placement.x },
+    y: if @wrap.is_down { placement.y.floor_mod(F64(@window.height)) } else { placement.y },
+  }
+}
+
+// Returns the pixels that matter to a shape's home copy. They stop at an edge that doesn't wrap,
+// and otherwise go as far as the shape reaches.
+pub fn Tiling.region(self, home: Placement, reach: F64) -> Region {
+  claim @wrap.is_across or (result.left == 0 and result.right == @window.width)
+  claim @wrap.is_down or (result.top == 0 and result.bottom == @window.height)
+  claim -@window.width <= result.left and result.right <= 2 * @window.width
+  claim -@window.height <= result.top and result.bottom <= 2 * @window.height
+
+  (width, height) = (@window.width, @window.height)
+  (left, right) = if @wrap.is_across { pixels_near(home.x, reach, width) } else { (0, width) }
+  (top, bottom) = if @wrap.is_down { pixels_near(home.y, reach, height) } else { (0, height) }
+  Region { left, top, right, bottom }
+}
+
+// Rounding outward leaves half a pixel to spare, which is far more than an edge can be off by.
+fn pixels_near(center: F64, reach: F64, period: Int) -> (Int, Int) {
+  start = (center - reach).floor().to_int_clamped(-period, period)
+  (start, (center + reach).ceil().to_int_clamped(start, 2 * period))
+}
+
+// Moves spans into the window from the eight tiles around it, and joins those that then meet.
+pub fn fold(spans: [Span], window: Window) -> List<Span> {
+  proved require every span in spans { -window.height <= span.y < 2 * window.height }
+  claim are_in_reading_order(result)
+  claim every x: Int, y: Int {
+    has_pixel(result, x, y) == (window.has(x, y) and has_repeat(spans, window, x, y))
+  }
+
+  var pieces = List<Span>()
+  pieces.reserve(2 * spans.size)
+  for span in spans {
+    y = span.y.floor_mod(window.height)
+    for shift in [-window.width, 0, window.width] {
+      (start, end) = (max(span.start - shift, 0), min(span.end - shift, window.width))
+      if start < end { pieces.push(Span { y, start, end }) }
+    }
+  }
+
+  pieces.sort_by(piece => (piece.y, piece.start))
+  merge(pieces)
+}
+
+// Says that some spans have a pixel, or the same pixel of one of the eight tiles around it.
+pub spec fn has_repeat(spans: [Span], window: Window, x: Int, y: Int) -> Bool {
+  any row in repeats(y, window.height) {
+    any column in repeats(x, window.width) { has_pixel(spans, column, row) }
+  }
+}
+
+pub spec fn repeats(pixel: Int, period: Int) -> [Int] { [pixel - period, pixel, pixel + period] }
+
+// Joins the spans that touch or overlap, given in the order of their first pixels.
+fn merge(pieces: [Span]) -> List<Span> {
+  proved require every piece in pieces { piece.start < piece.end }
+  proved require every j in 0..pieces.size {
+    every i in 0..j {
+      (pieces[i].y, pieces[i].start) <= (pieces[j].y, pieces[j].start)
+    }
+  }
+
+  claim are_in_reading_order(result)
+  claim every x: Int, y: Int { has_pixel(result, x, y) == has_pixel(pieces, x, y) }
+
+  var spans = List<Span>()
+  spans.reserve(pieces.size)
+  for piece in pieces {
+    if edit spans.last() is some(last) and last.y == piece.y and piece.start <= last.end {
+      last.end = max(last.end, piece.end)
+    } else {
+      spans.push(piece)
+    }
+  }
+
+  spans
+}
