@@ -24,6 +24,7 @@ Problem is Shown {
         "a placement has to be finite, with a size above 0 and a reach up to 10^12 ({tile_limit})"
       :bad_sizes(i) =>
         "kind {i}'s sizes have to be finite, above 0, in order and reach at most 10^12"
+          + " ({tile_limit})"
       :bad_angles(i) => "kind {i}'s angles have to be finite and in order"
       :bad_weight(i) => "kind {i}'s weight has to be finite, and can't be negative"
       :no_kinds => "there has to be a kind whose weight is above 0"

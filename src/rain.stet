@@ -8,6 +8,9 @@
 // Each term multiplies the kind's power law by a power of the size, which gives another power law.
 // So a kind becomes three sources, and a drop picks one of them. It would be simpler to use the
 // largest shape's box for all, but then nearly every small shape could miss the window.
+//
+// In a direction that wraps, what reaches in is a copy of a shape that's centered in the window. So
+// the box is no wider that way, and the terms for those sides are 0.
 
 import math { tau }
 import random { Rng }
@@ -17,7 +20,7 @@ import ./outline { Outline }
 import ./pixels { Window }
 import ./problem { Problem }
 import ./sizes { Sizes }
-import ./tiling { Tiling }
+import ./tiling { Tiling, Wrap }
 
 // A range of angles, in radians clockwise, which are all equally likely.
 pub data Angles { least: F64 = 0.0, most: F64 = tau }
@@ -35,17 +38,20 @@ pub data Kind<T: Owned> {
 data Source { kind: Int, reach: F64, sizes: Sizes, angles: Angles }
 
 // `totals` has the running total of the sources' chances.
-pub type Rain { window: Window, sources: List<Source>, totals: List<F64> }
+pub type Rain { window: Window, wrap: Wrap, sources: List<Source>, totals: List<F64> }
 
 // `kind` is a position in the list of kinds.
 pub data Drop { kind: Int, placement: Placement }
 
-pub fn Rain.new<T: Owned>(kinds: [Kind<T>], window: Window) -> Rain fails Problem {
+pub fn Rain.new<T: Owned>(kinds: [Kind<T>], window: Window, wrap: Wrap = :neither) -> Rain
+    fails Problem {
   claim succeeds
-    == ((every kind in kinds { kind.is_valid(Tiling { window, wrap: :neither }) })
+    == ((every kind in kinds { kind.is_valid(Tiling { window, wrap }) })
       and any kind in kinds { kind.weight > 0.0 })
   claim if succeeds {
-    result.window == window and every source in result.sources { source.is_from(kinds) }
+    result.window == window
+      and result.wrap == wrap
+      and every source in result.sources { source.is_from(kinds) }
   }
 
   claim if succeeds {
@@ -53,13 +59,14 @@ pub fn Rain.new<T: Owned>(kinds: [Kind<T>], window: Window) -> Rain fails Proble
   }
 
   (width, height) = (F64(window.width), F64(window.height))
-  box_terms = [(width * height, 0.0), (2.0 * (width + height), 1.0), (4.0, 2.0)]
+  (across, down) = (open_sides(wrap.is_across), open_sides(wrap.is_down))
+  box_terms = [(width * height, 0.0), (width * down + height * across, 1.0), (across * down, 2.0)]
   var sources = List<Source>(), log_chances = List<F64>()
   for index, kind in kinds {
     invariant log_chances.size == sources.size
     invariant every i in 0..index { kinds[i].weight <= 0.0 or has_kind(sources, i) }
 
-    check(kind, index, Tiling { window, wrap: :neither })
+    check(kind, index, Tiling { window, wrap })
     if kind.weight == 0.0 { continue }
 
     reach = kind.outline.reach
@@ -75,6 +82,7 @@ pub fn Rain.new<T: Owned>(kinds: [Kind<T>], window: Window) -> Rain fails Proble
         angles: kind.angles,
       })
 
+      // A factor of 0 has a logarithm of minus infinity, so its source has no chance.
       log_mean_area = factor.ln() + power * reach.ln() + kind.sizes.log_mean(power)
       log_chances.push(kind.weight.ln() + log_mean_area)
     }
@@ -90,7 +98,12 @@ pub fn Rain.new<T: Owned>(kinds: [Kind<T>], window: Window) -> Rain fails Proble
     totals.push(total)
   }
 
-  Rain { window, sources, totals }
+  Rain { window, wrap, sources, totals }
+}
+
+// How many of the window's two sides a shape can reach in from, in one direction.
+fn open_sides(wraps: Bool) -> F64 {
+  if wraps { 0.0 } else { 2.0 }
 }
 
 spec fn Kind.is_valid(self, tiling: Tiling) -> Bool {
@@ -133,11 +146,15 @@ pub fn Rain.next(self, edit rng: Rng) -> Drop {
   mark = rng.float() * @totals[@totals.size - 1]
   source = @sources[@totals.partition_point(total => total <= mark)]
   size = source.sizes.pick(rng.float())
-  margin = size * source.reach
-  x = between(edit rng, -margin, F64(@window.width) + margin)
-  y = between(edit rng, -margin, F64(@window.height) + margin)
+  x = pick_center(edit rng, @window.width, @wrap.is_across, size * source.reach)
+  y = pick_center(edit rng, @window.height, @wrap.is_down, size * source.reach)
   angle = between(edit rng, source.angles.least, source.angles.most)
   Drop { kind: source.kind, placement: Placement { x, y, size, angle } }
+}
+
+fn pick_center(edit rng: Rng, length: Int, wraps: Bool, reach: F64) -> F64 {
+  margin = if wraps { 0.0 } else { reach }
+  between(edit rng, -margin, F64(length) + margin)
 }
 
 // A size that isn't a number is left to `Pile.place`, which refuses it.

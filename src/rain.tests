@@ -4,8 +4,8 @@ fn discs(smallest: F64, largest: F64, falloff: F64 = 0.0, weight: F64 = 1.0) -> 
   Kind { outline: Outline.disc(), payload: 0, sizes: Sizes { smallest, largest, falloff }, weight }
 }
 
-fn drops(kinds: [Kind<Int>], window: Window, count: Int) -> List<Drop> {
-  rain = Rain(kinds, window)
+fn drops(kinds: [Kind<Int>], window: Window, count: Int, wrap: Wrap = :neither) -> List<Drop> {
+  rain = Rain(kinds, window, wrap)
   var rng = random.new(1)
   List.filled_by(count, _ => rain.next(edit rng))
 }
@@ -65,13 +65,15 @@ const slices = 2000
 
 // The model adds up thin slices of a kind's power law, each times the area of the box from which
 // that size reaches the window. It returns how many such shapes there are below a size.
-fn reaching(kind: Kind<Int>, window: Window, limit: F64) -> F64 {
+fn reaching(kind: Kind<Int>, window: Window, limit: F64, wrap: Wrap = :neither) -> F64 {
   Sizes { smallest, largest, falloff } = kind.sizes
   var total = 0.0, mass = 0.0
   for i in 0..slices {
     size = smallest + (largest - smallest) * (F64(i) + 0.5) / F64(slices)
     span = 2.0 * size * kind.outline.reach
-    box = (F64(window.width) + span) * (F64(window.height) + span)
+    box_width = F64(window.width) + if wrap is :across | :both { 0.0 } else { span }
+    box_height = F64(window.height) + if wrap is :down | :both { 0.0 } else { span }
+    box = box_width * box_height
     if size < limit { total += box * size.pow(-falloff) }
     mass += size.pow(-falloff)
   }
@@ -133,6 +135,34 @@ test "centers are spread evenly over the box that reaches the window, right up t
   expect shares.all(share => 0.0 <= share <= 1.0)
   for limit in [0.003, 0.1, 0.5, 0.9, 0.997] {
     expect is_likely(shares.count(share => share < limit), shares.size, limit)
+  }
+}
+
+test "large shapes get no extra chance in a direction that wraps" {
+  (window, wrap) = (each(Window(12, 40), Window(200, 12)), each(Wrap.across, Wrap.down, Wrap.both))
+  kinds = kinds_at(each(0.1, 1.0))
+  rain = Rain(kinds, window, wrap)
+  total = kinds.sum(kind => reaching(kind, window, F64.infinity(), wrap))
+  for index, kind in kinds {
+    for limit in [(kind.sizes.smallest + kind.sizes.largest) / 2.0, F64.infinity()] {
+      share = reaching(kind, window, limit, wrap) / total
+      expect rain.chance_of(index, limit).is_near(share, 0.0003)
+    }
+  }
+}
+
+test "centers fall evenly within the window in a direction that wraps, and outside it otherwise" {
+  wrap = each(Wrap.across, Wrap.down, Wrap.both)
+  fallen = drops([discs(3.0, 3.0)], Window(9, 5), 10_000, wrap).map(drop => drop.placement)
+  (centers, length, wraps) = each(
+    (fallen.map(placement => placement.x), 9.0, wrap is :across | :both),
+    (fallen.map(placement => placement.y), 5.0, wrap is :down | :both),
+  )
+
+  (low, high) = if wraps { (0.0, length) } else { (-3.0, length + 3.0) }
+  expect centers.all(center => low <= center < high)
+  for share in [0.003, 0.1, 0.5, 0.9, 0.997] {
+    expect is_likely(centers.count(center => center < low + share * (high - low)), 10_000, share)
   }
 }
 
@@ -200,6 +230,17 @@ test "a bad kind is named" {
   bad = each(-1.0, F64.nan(), F64.infinity())
   expect Rain([Kind { ..good, angles: Angles { most: bad } }], window) fails :bad_angles(0)
   expect Rain([good, good, Kind { ..good, weight: bad }], window) fails :bad_weight(2)
+}
+
+test "a kind whose largest size would reach too far for a tile is named, whatever its weight" {
+  (wrap, limit) = each((Wrap.across, 8.0), (Wrap.down, 6.0), (Wrap.both, 6.0))
+  long = Outline.polygon([(4.0, 0.0), (0.0, 1.0), (0.0, -1.0)])
+  (good, window) = (Kind { ..discs(1.0, limit / 4.0), outline: long }, Window(8, 6))
+  expect Rain([good], window, wrap) succeeds
+
+  bad = Kind { ..discs(1.0, limit / 4.0 + 1e-9, weight: each(0.0, 1.0)), outline: long }
+  expect Rain([good, bad], window, wrap) fails :bad_sizes(1)
+  expect "{Problem.bad_sizes(1)}".contains("width if it wraps across, and its height if it wraps")
 }
 
 test "some kind has to be able to fall" {
