@@ -3,6 +3,7 @@
 part proofs/fragments
 
 import ./pixels { Span, are_in_reading_order, has_pixel }
+import ./tiling { Tiling }
 
 // A piece of a shape whose pixels are joined side to side. Its spans are in reading order.
 pub data Fragment { spans: List<Span> }
@@ -19,28 +20,44 @@ spec fn touches(a: Span, b: Span) -> Bool {
   (a.y + 1 == b.y or b.y + 1 == a.y) and a.start < b.end and b.start < a.end
 }
 
-// Says that no fragment touches another.
-pub spec fn are_apart(fragments: [Fragment]) -> Bool {
+// Says that two spans touch, either within the window or over an edge that wraps.
+spec fn meets(a: Span, b: Span, tiling: Tiling) -> Bool {
+  (width, height) = (tiling.window.width, tiling.window.height)
+  touches(a, b)
+    or (tiling.wrap.is_across and (faces_across(a, b, width) or faces_across(b, a, width)))
+    or (tiling.wrap.is_down and (faces_down(a, b, height) or faces_down(b, a, height)))
+}
+
+spec fn faces_across(left: Span, right: Span, width: Int) -> Bool {
+  left.y == right.y and left.start == 0 and right.end == width
+}
+
+spec fn faces_down(top: Span, bottom: Span, height: Int) -> Bool {
+  top.y == 0 and bottom.y == height - 1 and top.start < bottom.end and bottom.start < top.end
+}
+
+// Says that no fragment meets another.
+pub spec fn are_apart(fragments: [Fragment], tiling: Tiling) -> Bool {
   every i, one in fragments {
     every j, other in fragments {
       i == j or every a in one.spans {
-        every b in other.spans { not touches(a, b) }
+        every b in other.spans { not meets(a, b, tiling) }
       }
     }
   }
 }
 
-// Says that no fragment is empty, and that none can be divided without parting spans that touch.
-pub spec fn are_connected(fragments: [Fragment]) -> Bool {
+// Says that no fragment is empty, and that none can be divided without parting spans that meet.
+pub spec fn are_connected(fragments: [Fragment], tiling: Tiling) -> Bool {
   (every fragment in fragments { not fragment.spans.is_empty() }) and every side: Set<Span> {
-    parts_neighbors(fragments, side) or not divides_some(fragments, side)
+    parts_neighbors(fragments, tiling, side) or not divides_some(fragments, side)
   }
 }
 
-spec fn parts_neighbors(fragments: [Fragment], side: Set<Span>) -> Bool {
+spec fn parts_neighbors(fragments: [Fragment], tiling: Tiling, side: Set<Span>) -> Bool {
   any fragment in fragments {
     any a in fragment.spans {
-      any b in fragment.spans { touches(a, b) and side.has(a) != side.has(b) }
+      any b in fragment.spans { meets(a, b, tiling) and side.has(a) != side.has(b) }
     }
   }
 }
@@ -54,13 +71,13 @@ spec fn divides_some(fragments: [Fragment], side: Set<Span>) -> Bool {
 }
 
 // The fragments come in the order of their first pixels.
-pub fn split(spans: [Span]) -> List<Fragment> {
-  proved require are_in_reading_order(spans)
-  claim are_connected(result) and are_apart(result)
+pub fn split(spans: [Span], tiling: Tiling) -> List<Fragment> {
+  proved require are_in_reading_order(spans) and every span in spans { tiling.window.holds(span) }
+  claim are_connected(result, tiling) and are_apart(result, tiling)
   claim every fragment in result { are_in_reading_order(fragment.spans) }
   claim every x: Int, y: Int { shows(result, x, y) == has_pixel(spans, x, y) }
 
-  links = link_neighbors(spans)
+  links = link(spans, tiling)
   var fragments = List<Fragment>(), fragment_of = List<Int>()
   for i, span in spans {
     invariant fragment_of.size == i
@@ -79,15 +96,27 @@ pub fn split(spans: [Span]) -> List<Fragment> {
 
   prove follows(fragment_of, links)
   prove every side: Set<Span> {
-    parts_neighbors(fragments, side) or not divides_some(fragments, side)
+    parts_neighbors(fragments, tiling, side) or not divides_some(fragments, side)
   } by {
-    piece_is_whole(spans, links, fragment_of, fragments, side)
+    piece_is_whole(spans, tiling, links, fragment_of, fragments, side)
   }
 
   fragments
 }
 
 // Links each span to an earlier one in its fragment, or to itself if it's the first.
+fn link(spans: [Span], tiling: Tiling) -> List<Int> {
+  proved require are_in_reading_order(spans) and every span in spans { tiling.window.holds(span) }
+  claim result.size == spans.size and point_back(result)
+  claim joins_all(result, spans, tiling)
+
+  var links = link_neighbors(spans)
+  if tiling.wrap.is_across { link_across(edit links, spans, tiling.window.width) }
+  if tiling.wrap.is_down { link_down(edit links, spans, tiling.window.height) }
+  links
+}
+
+// Links the spans that touch within the window.
 fn link_neighbors(spans: [Span]) -> List<Int> {
   proved require are_in_reading_order(spans)
   claim result.size == spans.size and point_back(result)
@@ -120,6 +149,48 @@ fn link_neighbors(spans: [Span]) -> List<Int> {
   }
 
   links
+}
+
+// Joins the first and last spans of each row, if they reach the left and right edges.
+fn link_across(edit links: [Int], spans: [Span], width: Int) {
+  proved require are_in_reading_order(spans) and every span in spans { span.start >= 0 }
+  proved require links.size == spans.size and point_back(links)
+  claim point_back(links)
+  claim every labels: List<Int> {
+    labels.size != spans.size
+      or follows(labels, links)
+        == (follows(labels, old links) and matches_sides(labels, spans, width, spans.size))
+  }
+
+  var first = 0
+  for i, span in spans {
+    if span.y != spans[first].y { first = i }
+    if spans[first].start == 0 and span.end == width { join(edit links, first, i) }
+  }
+}
+
+// Joins each span of the bottom row to those of the top row that share a column with it.
+fn link_down(edit links: [Int], spans: [Span], height: Int) {
+  proved require are_in_reading_order(spans) and every span in spans { 0 <= span.y < height }
+  proved require links.size == spans.size and point_back(links)
+  claim point_back(links)
+  claim every labels: List<Int> {
+    labels.size != spans.size
+      or follows(labels, links)
+        == (follows(labels, old links) and matches_ends(labels, spans, height, spans.size))
+  }
+
+  var first_top = 0
+  for i, span in spans {
+    if span.y != height - 1 { continue }
+    while spans[first_top].y == 0 and spans[first_top].end <= span.start { first_top += 1 }
+
+    var top = first_top
+    while top < i and spans[top].y == 0 and spans[top].start < span.end {
+      join(edit links, top, i)
+      top += 1
+    }
+  }
 }
 
 // Puts two spans in the same fragment, along with all that's linked to either.

@@ -10,6 +10,7 @@ import ./outline { Outline }
 import ./pixels { Span, Window, are_in_reading_order, has_pixel }
 import ./problem { Problem }
 import ./rain { Kind, Rain, fits }
+import ./tiling { Tiling, Wrap }
 
 // A shape that can be seen, at least in part.
 pub data Layer<T: Owned> {
@@ -26,11 +27,17 @@ pub fn Layer.visible_area(self) -> Int { @fragments.sum(fragment => fragment.are
 
 pub spec fn Layer.is_over(self, x: Int, y: Int) -> Bool { @outline.is_over(@placement, x, y) }
 
+spec fn Layer.is_over_in(self, tiling: Tiling, x: Int, y: Int) -> Bool {
+  @outline.is_over_in(@placement, tiling, x, y)
+}
+
 // What became of a shape. A kept one comes with its index among the layers.
 pub type Outcome = kept(u32) | hidden | missed
 
 pub type Pile<T: Owned + Copy> {
   ground: Ground,
+  // The directions in which the window repeats.
+  pub readonly wrap: Wrap,
   // The first layer is the topmost.
   pub readonly layers: List<Layer<T>> = [],
   // The shapes that were over some pixels, all of which were already covered.
@@ -49,18 +56,22 @@ pub type Pile<T: Owned + Copy> {
   }
   // A pixel's owner is over it, and no layer that's over it is higher up.
   claim every x: Int, y: Int {
-    if @ground.owner(x, y) is some(index) { index < @layers.size and @layers[index].is_over(x, y) }
+    if @ground.owner(x, y) is some(index) {
+      index < @layers.size
+        and @layers[index].is_over_in(Tiling { window: @ground.window, wrap: @wrap }, x, y)
+    }
   }
   claim every index, layer in @layers {
     every x: Int, y: Int {
-      if @ground.window.has(x, y) and layer.is_over(x, y) {
+      if layer.is_over_in(Tiling { window: @ground.window, wrap: @wrap }, x, y) {
         @ground.owner(x, y) is some(owner) and owner <= index
       }
     }
   }
-  // Each fragment is connected, and touches no other.
+  // Each fragment is connected, and touches no other, even over an edge that wraps.
   claim every layer in @layers {
-    are_connected(layer.fragments) and are_apart(layer.fragments)
+    are_connected(layer.fragments, Tiling { window: @ground.window, wrap: @wrap })
+      and are_apart(layer.fragments, Tiling { window: @ground.window, wrap: @wrap })
   }
   claim every layer in @layers {
     every fragment in layer.fragments { are_in_reading_order(fragment.spans) }
@@ -72,7 +83,8 @@ pub type Pile<T: Owned + Copy> {
   // A layer's covers name exactly the other layers that are seen over it.
   claim every index, layer in @layers {
     every above: u32 {
-      names(layer.covered_by, above) == (above != index and is_seen_over(@ground, above, layer))
+      names(layer.covered_by, above)
+        == (above != index and is_seen_over(@ground, @wrap, above, layer))
     }
   }
   // They're in order, with no layer named twice.
@@ -80,23 +92,34 @@ pub type Pile<T: Owned + Copy> {
     are_topmost_first(layer.covered_by) and every cover in layer.covered_by { cover.below == index }
   }
 
-spec fn is_seen_over<T: Owned>(ground: Ground, above: u32, layer: Layer<T>) -> Bool {
-  any x: Int, y: Int { layer.is_over(x, y) and ground.owner(x, y) == above }
+spec fn is_seen_over<T: Owned>(ground: Ground, wrap: Wrap, above: u32, layer: Layer<T>) -> Bool {
+  tiling = Tiling { window: ground.window, wrap }
+  any x: Int, y: Int {
+    layer.is_over_in(tiling, x, y) and ground.owner(x, y) == above
+  }
 }
 
-pub fn Pile.new(window: Window) -> Pile<T> {
-  claim result.window() == window and result.layers.is_empty()
+pub fn Pile.new(window: Window, wrap: Wrap = :neither) -> Pile<T> {
+  claim result.window() == window and result.wrap == wrap and result.layers.is_empty()
   claim result.hidden_count == 0 and result.missed_count == 0
   claim every x: Int, y: Int { result.owner(x, y) is none }
 
-  Pile { ground: Ground(window) }
+  Pile { ground: Ground(window), wrap }
 }
 
 pub fn Pile.window(self) -> Window { @ground.window }
 
-// Returns the index of the layer that's seen at a pixel, or none if the pixel is uncovered or
-// outside the window.
-pub fn Pile.owner(self, x: Int, y: Int) -> u32? { @ground.owner(x, y) }
+fn Pile.tiling(self) -> Tiling { Tiling { window: @ground.window, wrap: @wrap } }
+
+// Returns the index of the layer that's seen at a pixel, or none if the pixel is uncovered. A pixel
+// beyond an edge that wraps has the owner of the one that it repeats, and beyond any other has
+// none.
+pub fn Pile.owner(self, x: Int, y: Int) -> u32? {
+  claim result == @ground.owner(@tiling().pixel(x, y).0, @tiling().pixel(x, y).1)
+
+  (column, row) = @tiling().pixel(x, y)
+  @ground.owner(column, row)
+}
 
 // Returns the whole map of owners, in which pixel (x, y) is at `y * width + x`.
 pub fn Pile.owners(self) -> List<u32?> {
@@ -142,14 +165,16 @@ pub fn Pile.place(
   payload: T,
 ) -> ignorable Outcome fails Problem {
   claim @extends(old self)
-  claim succeeds == outline.allows(placement)
+  claim succeeds
+    == (outline.allows(placement) and outline.fits_tile(placement.size, @window(), @wrap))
   claim if fails { identical(self, old self) }
 
   // The shape gets the pixels under it that nobody had, and is kept exactly if there are any.
   claim if succeeds {
-    spec under = outline.footprint(placement, @window())
+    spec under = outline.footprint(placement, @window(), @wrap)
     every x: Int, y: Int {
-      if has_pixel(under, x, y) and (old self).owner(x, y) is none {
+      spec pixel = @tiling().pixel(x, y)
+      if has_pixel(under, pixel.0, pixel.1) and (old self).owner(x, y) is none {
         result is :kept(index) and @owner(x, y) == index
       } else {
         @owner(x, y) == (old self).owner(x, y)
@@ -158,7 +183,7 @@ pub fn Pile.place(
   }
 
   claim if succeeds {
-    (result is :missed) == outline.footprint(placement, @window()).is_empty()
+    (result is :missed) == outline.footprint(placement, @window(), @wrap).is_empty()
   }
 
   claim if succeeds and result is :kept(index) {
@@ -172,7 +197,7 @@ pub fn Pile.place(
 
   // Each cover's area is the number of pixels under the shape that its layer owns.
   claim if succeeds and result is :kept(index) {
-    spec under = outline.footprint(placement, @window())
+    spec under = outline.footprint(placement, @window(), @wrap)
     every cover in @layers[index].covered_by {
       cover.area == area_owned(@ground, under, cover.above)
     }
@@ -180,7 +205,7 @@ pub fn Pile.place(
 
   // It's covered by exactly the layers that owned some pixel under it.
   claim if succeeds and result is :kept(index) {
-    spec under = outline.footprint(placement, @window())
+    spec under = outline.footprint(placement, @window(), @wrap)
     every above: u32 {
       names(@layers[index].covered_by, above) == is_seen_in(old @ground, under, above)
     }
@@ -192,7 +217,8 @@ pub fn Pile.place(
       and @missed_count == old @missed_count + Int(result is :missed)
   }
 
-  footprint = outline.footprint(placement, @ground.window)
+  tiling = @tiling()
+  footprint = outline.footprint(placement, @ground.window, @wrap)
   if footprint.is_empty() {
     @missed_count += 1
     return :missed
@@ -210,25 +236,25 @@ pub fn Pile.place(
     payload,
     outline,
     placement,
-    fragments: fragments.split(visible),
+    fragments: fragments.split(visible, tiling),
     covered_by,
   })
 
   spec added = @layers[index]
   prove every x: Int, y: Int { @ground.owner(x, y) is none or @ground.window.has(x, y) }
   prove every above: u32 {
-    is_seen_in(@ground, footprint, above) == is_seen_over(@ground, above, added)
+    is_seen_in(@ground, footprint, above) == is_seen_over(@ground, @wrap, above, added)
   } by {
-    seen_in_footprint(@ground, footprint, added, above)
+    seen_in_footprint(@ground, @wrap, footprint, added, above)
   }
 
   prove every layer in old @layers {
     every above: u32 {
-      is_seen_over(@ground, above, layer) == is_seen_over(old @ground, above, layer)
+      is_seen_over(@ground, @wrap, above, layer) == is_seen_over(old @ground, @wrap, above, layer)
     }
   } by {
     prove every x: Int, y: Int {
-      not layer.is_over(x, y) or @ground.owner(x, y) == (old @ground).owner(x, y)
+      not layer.is_over_in(tiling, x, y) or @ground.owner(x, y) == (old @ground).owner(x, y)
     }
   }
 
@@ -289,7 +315,7 @@ pub fn Pile.cover(
   }
 
   if not (0.0 <= coverage <= 1.0) { fail :bad_coverage }
-  rain = Rain(kinds, @ground.window)
+  rain = Rain(kinds, @ground.window, @wrap)
   var drops = 0
   while @coverage() < coverage {
     // Each drop only adds to the pile.
@@ -309,6 +335,7 @@ pub fn Pile.cover(
 // layers are as they were.
 pub spec fn Pile.extends(self, earlier: Pile<T>) -> Bool {
   @window() == earlier.window()
+    and @wrap == earlier.wrap
     and (every x: Int, y: Int {
       earlier.owner(x, y) is none or @owner(x, y) == earlier.owner(x, y)
     })
@@ -318,14 +345,15 @@ pub spec fn Pile.extends(self, earlier: Pile<T>) -> Bool {
 
 proof fn seen_in_footprint<T: Owned>(
   ground: Ground,
+  wrap: Wrap,
   footprint: [Span],
   layer: Layer<T>,
   above: u32,
 ) {
   require every x: Int, y: Int {
-    has_pixel(footprint, x, y) == (ground.window.has(x, y) and layer.is_over(x, y))
+    has_pixel(footprint, x, y) == layer.is_over_in(Tiling { window: ground.window, wrap }, x, y)
   }
 
   require every span in footprint { ground.window.holds(span) }
-  claim is_seen_in(ground, footprint, above) == is_seen_over(ground, above, layer)
+  claim is_seen_in(ground, footprint, above) == is_seen_over(ground, wrap, above, layer)
 }

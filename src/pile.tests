@@ -18,18 +18,20 @@ fn varied_kinds(count: Int) -> List<Kind<Int>> {
 
 test "cover places every drop just as it was drawn, until enough is covered" (seed: u32) {
   var rng = random.new(seed)
-  window = Window(rng.between(1, 40), rng.between(1, 40))
+  wrap = each(Wrap.all)
+  least = if wrap is :neither { 1 } else { 20 }  // The largest kind reaches 20 pixels.
+  window = Window(rng.between(least, 40), rng.between(least, 40))
   kinds = varied_kinds(rng.between(2, 30))
   goal = if rng.chance(0.3) { 1.0 } else { rng.float() }
 
-  var model = Pile<Int>(window), model_rng = copy rng
-  rain = Rain(kinds, window)
+  var model = Pile<Int>(window, wrap), model_rng = copy rng
+  rain = Rain(kinds, window, wrap)
   while F64(model.owners().count(owner => owner is not none)) / F64(window.area()) < goal {
     drop = rain.next(edit model_rng)
     model.place(kinds[drop.kind].outline, drop.placement, drop.kind)
   }
 
-  var pile = Pile<Int>(window)
+  var pile = Pile<Int>(window, wrap)
   pile.cover(kinds, edit rng, goal)
   expect pile == model and rng.next() == model_rng.next()
 }

@@ -23,6 +23,20 @@ pub fn Tiling.allows_reach(self, reach: F64) -> Bool {
     and (not @wrap.is_down or reach <= F64(@window.height))
 }
 
+// Returns the pixel of the window that a pixel repeats. One beyond an edge that doesn't wrap stays
+// beyond it.
+pub fn Tiling.pixel(self, x: Int, y: Int) -> (Int, Int) {
+  claim result.0 == if @wrap is :across | :both { x.floor_mod(@window.width) } else { x }
+  claim result.1 == if @wrap is :down | :both { y.floor_mod(@window.height) } else { y }
+  claim if @window.has(x, y) { result == (x, y) }
+
+  // Most pixels are inside already, and are spared the divisions.
+  if 0 <= x < @window.width and 0 <= y < @window.height { return (x, y) }
+  column = if @wrap.is_across { x.floor_mod(@window.width) } else { x }
+  row = if @wrap.is_down { y.floor_mod(@window.height) } else { y }
+  (column, row)
+}
+
 // Returns the copy whose center is within the window, in each direction that wraps.
 pub fn Tiling.home(self, placement: Placement) -> Placement {
   Placement {

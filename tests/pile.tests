@@ -1,7 +1,7 @@
 import math { tau }
 import random
 
-import fallen { Cover, Outcome, Outline, Pile, Placement, Window }
+import fallen { Cover, Outcome, Outline, Pile, Placement, Window, Wrap }
 import ./pictures { draw, pixels_of, pixels_where }
 
 const origin = Placement { x: 0.0, y: 0.0 }
@@ -89,21 +89,22 @@ test "a shape that's refused leaves no trace" {
 data Scene { pile: Pile<Int>, footprints: List<List<(Int, Int)>>, outcomes: List<Outcome> }
 
 // The polygons cross themselves, so they have holes and thin parts.
-fn random_scene(seed: u32) -> Scene {
+fn random_scene(seed: u32, wrap: Wrap) -> Scene {
   var rng = random.new(seed)
   window = Window(rng.between(1, 16), rng.between(1, 10))
-  var scene = Scene { pile: Pile<Int>(window), footprints: [], outcomes: [] }
+  var scene = Scene { pile: Pile<Int>(window, wrap), footprints: [], outcomes: [] }
+  shrink = F64(min(window.width, window.height)) / 6.5  // This keeps shapes within a tile's limit.
   for number in 0..rng.below(30) {
     corners = List.filled_by(rng.between(3, 8), _ => (rng.normal(), rng.normal()))
     outline = Outline.polygon(corners)
     placement = Placement {
       x: F64(window.width + 4) * rng.float() - 2.0,
       y: F64(window.height + 4) * rng.float() - 2.0,
-      size: 0.5 + 6.0 * rng.float(),
+      size: (0.5 + 6.0 * rng.float()) * if wrap is :neither { 1.0 } else { shrink / outline.reach },
       angle: tau * rng.float(),
     }
 
-    scene.footprints.push(pixels_of(outline.footprint(placement, window)))
+    scene.footprints.push(pixels_of(outline.footprint(placement, window, wrap)))
     scene.outcomes.push(scene.pile.place(outline, placement, number))
   }
 
@@ -122,7 +123,7 @@ fn paint(footprints: [List<(Int, Int)>]) -> Map<(Int, Int), Int> {
 }
 
 test "each pixel belongs to the shape that a painter would put there last" (seed: u32) {
-  Scene { pile, footprints, .. } = random_scene(seed)
+  Scene { pile, footprints, .. } = random_scene(seed, each(Wrap.all))
   canvas = paint(footprints)
   window = pile.window()
   owners = pile.owners()
@@ -137,7 +138,7 @@ test "each pixel belongs to the shape that a painter would put there last" (seed
 }
 
 test "a shape is kept exactly if a painter would leave some of it showing" (seed: u32) {
-  Scene { pile, footprints, outcomes } = random_scene(seed)
+  Scene { pile, footprints, outcomes } = random_scene(seed, each(Wrap.all))
   showing = Set.of(paint(footprints).values()).keys().sorted()
   expect pile.layers.map(layer => layer.payload) == showing
   for number, outcome in outcomes {
@@ -152,7 +153,7 @@ test "a shape is kept exactly if a painter would leave some of it showing" (seed
 }
 
 test "the covers count the pixels of each layer that a painter would paint over" (seed: u32) {
-  Scene { pile, footprints, .. } = random_scene(seed)
+  Scene { pile, footprints, .. } = random_scene(seed, each(Wrap.all))
   canvas = paint(footprints)
   var expected = List<Cover>()
   for below, lower in pile.layers {
@@ -172,7 +173,7 @@ test "the covers count the pixels of each layer that a painter would paint over"
 }
 
 // The model floods outward from each pixel that's in no piece yet.
-fn connected_pieces(pixels: [(Int, Int)]) -> List<List<(Int, Int)>> {
+fn connected_pieces(pixels: [(Int, Int)], window: Window, wrap: Wrap) -> List<List<(Int, Int)>> {
   var left = Set.of(pixels), pieces = List<List<(Int, Int)>>()
   for first in pixels {
     var piece = List<(Int, Int)>(), waiting: List<(Int, Int)> = [first]
@@ -180,6 +181,13 @@ fn connected_pieces(pixels: [(Int, Int)]) -> List<List<(Int, Int)>> {
       if not left.swap_remove((y, x)) { continue }
       piece.push((y, x))
       waiting.extend([(y - 1, x), (y + 1, x), (y, x - 1), (y, x + 1)])
+      if wrap is :across | :both and (x == 0 or x == window.width - 1) {
+        waiting.push((y, window.width - 1 - x))
+      }
+
+      if wrap is :down | :both and (y == 0 or y == window.height - 1) {
+        waiting.push((window.height - 1 - y, x))
+      }
     }
 
     if not piece.is_empty() { pieces.push(piece.sorted()) }
@@ -189,22 +197,26 @@ fn connected_pieces(pixels: [(Int, Int)]) -> List<List<(Int, Int)>> {
 }
 
 test "a layer's fragments are the connected pieces of the pixels that it owns" (seed: u32) {
-  pile = random_scene(seed).pile
+  pile = random_scene(seed, each(Wrap.all)).pile
   for index, layer in pile.layers {
     owned = pixels_where(pile.window(), (x, y) => pile.owner(x, y) == u32(index))
-    expect layer.fragments.map(fragment => pixels_of(fragment.spans)) == connected_pieces(owned)
+    expect layer.fragments.map(fragment => pixels_of(fragment.spans))
+      == connected_pieces(owned, pile.window(), pile.wrap)
     expect layer.visible_area() == owned.size
   }
 }
 
 test "a sheet under scattered specks splits into the pieces of their maze" (seed: u32) {
-  var rng = random.new(seed), pile = Pile<Int>(Window(14, 14))
+  var rng = random.new(seed), pile = Pile<Int>(Window(14, 14), each(Wrap.all))
   for (y, x) in pixels_where(pile.window(), (_, _) => true) {
-    if rng.chance(0.38) { pile.place(box(x, y, x + 1, y + 1), origin, 0) }
+    if rng.chance(0.38) {
+      pile.place(box(0, 0, 1, 1), Placement { x: F64(x), y: F64(y) }, 0)
+    }
   }
 
   maze = pixels_of(pile.uncovered())
-  :kept(sheet) = pile.place(box(0, 0, 14, 14), origin, 1) else panic("the specks left no room")
+  middle = Placement { x: 7.0, y: 7.0 }
+  :kept(sheet) = pile.place(box(-7, -7, 7, 7), middle, 1) else panic("the specks left no room")
   pieces = pile.layers[sheet].fragments.map(fragment => pixels_of(fragment.spans))
-  expect pieces == connected_pieces(maze)
+  expect pieces == connected_pieces(maze, pile.window(), pile.wrap)
 }

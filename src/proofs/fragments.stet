@@ -1,7 +1,7 @@
 // The terms and lemmas that show why linking neighbors finds the connected pieces.
 //
 // The proof gives each span a label. Links join the right spans if the labelings that are the same
-// along every link are exactly those that are the same wherever two spans touch.
+// along every link are exactly those that are the same wherever two spans meet.
 
 part of fragments
 
@@ -32,6 +32,41 @@ spec fn joins_neighbors(links: [Int], spans: [Span]) -> Bool {
   }
 }
 
+// Says that each of the first `count` spans has the label of any that it faces over the right edge.
+spec fn matches_sides(labels: [Int], spans: [Span], width: Int, count: Int) -> Bool {
+  0 <= count <= spans.size and every j in 0..count {
+    every k in 0..j {
+      not faces_across(spans[k], spans[j], width) or labels.get(k) == labels.get(j)
+    }
+  }
+}
+
+// Says that span j has the label of any of the first `count` that it faces over the bottom edge.
+spec fn matches_top(labels: [Int], spans: [Span], height: Int, j: Int, count: Int) -> Bool {
+  0 <= count <= j < spans.size and every k in 0..count {
+    not faces_down(spans[k], spans[j], height) or labels.get(k) == labels.get(j)
+  }
+}
+
+spec fn matches_ends(labels: [Int], spans: [Span], height: Int, count: Int) -> Bool {
+  every j in 0..count { matches_top(labels, spans, height, j, j) }
+}
+
+// Says that any two spans have the same label if they meet.
+spec fn matches_all(labels: [Int], spans: [Span], tiling: Tiling) -> Bool {
+  every j in 0..spans.size {
+    every k in 0..j {
+      not meets(spans[k], spans[j], tiling) or labels.get(k) == labels.get(j)
+    }
+  }
+}
+
+spec fn joins_all(links: [Int], spans: [Span], tiling: Tiling) -> Bool {
+  every labels: List<Int> {
+    labels.size != spans.size or follows(labels, links) == matches_all(labels, spans, tiling)
+  }
+}
+
 // Says that a span is too high or too far left to touch `later`, or any span after that.
 spec fn is_left_behind(span: Span, later: Span) -> Bool {
   span.y < later.y - 1 or (span.y == later.y - 1 and span.end <= later.start)
@@ -50,6 +85,7 @@ spec fn is_sorted_into(spans: [Span], fragment_of: [Int], fragments: [Fragment])
 
 proof fn piece_is_whole(
   spans: [Span],
+  tiling: Tiling,
   links: [Int],
   fragment_of: [Int],
   fragments: [Fragment],
@@ -59,18 +95,20 @@ proof fn piece_is_whole(
     fragment_of.size == spans.size,
     links.size == spans.size,
     point_back(links)
-  require is_sorted_into(spans, fragment_of, fragments), joins_neighbors(links, spans)
-  require follows(fragment_of, links), matches_across(fragment_of, spans, spans.size)
+  require is_sorted_into(spans, fragment_of, fragments), joins_all(links, spans, tiling)
+  require follows(fragment_of, links), matches_all(fragment_of, spans, tiling)
   require every b in 0..spans.size {
     every a in 0..b { links[b] != b or fragment_of[a] != fragment_of[b] }
   }
 
-  claim parts_neighbors(fragments, side) or not divides_some(fragments, side)
+  claim parts_neighbors(fragments, tiling, side) or not divides_some(fragments, side)
 
-  if parts_neighbors(fragments, side) { return }
+  if parts_neighbors(fragments, tiling, side) { return }
   labels = spans.map(span => Int(side.has(span)))
   prove every j in 0..spans.size {
-    every k in 0..j { not touches(spans[k], spans[j]) or labels[k] == labels[j] }
+    every k in 0..j {
+      not meets(spans[k], spans[j], tiling) or labels[k] == labels[j]
+    }
   }
 
   prove every a in 0..spans.size {

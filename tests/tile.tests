@@ -1,0 +1,119 @@
+// Checks piles whose windows wrap.
+
+import random
+
+import fallen { Cover, Kind, Outline, Pile, Placement, Sizes, Window, Wrap }
+import ./pictures { draw, pixels_of }
+
+const window = Window(8, 6)
+const origin = Placement { x: 0.0, y: 0.0 }
+const middle = Placement { x: 4.0, y: 3.0 }
+
+fn ring(left: F64, top: F64, right: F64, bottom: F64) -> List<(F64, F64)> {
+  [(left, top), (right, top), (right, bottom), (left, bottom)]
+}
+
+fn box(half_width: F64, half_height: F64) -> Outline {
+  Outline.polygon(ring(-half_width, -half_height, half_width, half_height))
+}
+
+fn picture(pile: Pile<Text>) -> Text {
+  draw(pile.window(), (x, y) => pile.owner(x, y).map(i => pile.layers[i].payload) else ".")
+}
+
+// Lists each fragment's pixels as (x, y).
+fn pieces(pile: Pile<Text>, index: Int) -> List<List<(Int, Int)>> {
+  pile.layers[index].fragments.map(piece => pixels_of(piece.spans).map(((y, x)) => (x, y)))
+}
+
+fn square_on_corner(wrap: Wrap) -> Pile<Text> {
+  var pile = Pile<Text>(window, wrap)
+  pile.place(box(1.0, 1.0), origin, "a")
+  pile
+}
+
+test "a square on a corner is one fragment, on each side of the edges that wrap" {
+  expect pieces(square_on_corner(:both), 0) == [[(0, 0), (7, 0), (0, 5), (7, 5)]]
+  expect pieces(square_on_corner(:across), 0) == [[(0, 0), (7, 0)]]
+  expect pieces(square_on_corner(:down), 0) == [[(0, 0), (0, 5)]]
+  expect pieces(square_on_corner(:neither), 0) == [[(0, 0)]]
+  expect square_on_corner(each(Wrap.all)).layers.size == 1
+  expect Pile<Text>(window).wrap == :neither
+}
+
+test "a pixel beyond an edge has an owner only if that edge wraps" {
+  (both, across, down) =
+    (square_on_corner(:both), square_on_corner(:across), square_on_corner(:down))
+  expect both.owner(-1, -1) == 0 and both.owner(8, 6) == 0 and both.owner(9, 6) is none
+  expect across.owner(-1, 0) == 0 and across.owner(-1, -1) is none
+  expect down.owner(0, -1) == 0 and down.owner(-1, -1) is none
+
+  // These repeat columns 0 and 7, and rows 0 and 4.
+  (least, most) = (Int.min_value(), Int.max_value())
+  expect both.owner(least, most - 1) == 0 and both.owner(most, least) is none
+}
+
+test "a shape that's centered far away is one layer, with its placement as given and one cover" {
+  var pile = square_on_corner(:both)
+  expect pile.place(box(1.0, 1.0), Placement { x: 8e15, y: -6e15 }, "b") == :hidden
+
+  placement = Placement { x: 8.0, y: 6.0, size: 2.0 }
+  expect pile.place(box(1.0, 1.0), placement, "c") == :kept(1)
+  expect pile.layers[1].placement == placement
+  expect pieces(pile, 1).map(piece => piece.size) == [12]
+  expect pile.covers() == [Cover { above: 0, below: 1, area: 4 }]
+  expect (pile.covered_area(), pile.hidden_count, pile.missed_count) == (16, 1, 0)
+}
+
+fn bar_under_post(wrap: Wrap) -> Pile<Text> {
+  var pile = Pile<Text>(window, wrap)
+  pile.place(box(1.0, 3.0), middle, "|")
+  pile.place(box(5.0, 1.0), middle, "-")
+  pile
+}
+
+test "a bar that overlaps its own copies has no hole, and doesn't cover itself" {
+  pile = bar_under_post(:across)
+  expect pixels_of(box(5.0, 1.0).footprint(middle, window, :across))
+    == List.filled_by(16, i => (2 + i / 8, i % 8))
+  expect picture(pile) == "...||... ...||... ---||--- ---||--- ...||... ...||..."
+  expect pile.layers[1].fragments.size == 1
+  expect pile.covers() == [Cover { above: 0, below: 1, area: 4 }]
+  expect bar_under_post(:neither).layers[1].fragments.size == 2
+}
+
+test "an outline that's drawn off center comes in over the other edge, if it's within reach" {
+  outline = Outline.polygon(ring(5.0, -1.0, 7.0, 1.0))
+  var pile = Pile<Text>(window, :across), tile = Pile<Text>(window, :both)
+  pile.place(outline, middle, "a")
+  expect pieces(pile, 0) == [[(1, 2), (2, 2), (1, 3), (2, 3)]]
+  expect tile.place(outline, middle, "a") fails :bad_placement
+}
+
+test "what reaches too far is refused, and changes nothing" {
+  var pile = Pile<Text>(window, :both), rng = random.new(1), unused = random.new(1)
+  expect pile.place(Outline.disc(), Placement { ..origin, size: 6.5 }, "a") fails :bad_placement
+
+  discs = Kind {
+    outline: Outline.disc(),
+    payload: "a",
+    sizes: Sizes { smallest: 1.0, largest: 6.5 },
+  }
+
+  expect pile.cover([discs], edit rng) fails :bad_sizes(0)
+  expect pile.layers.is_empty() and rng.next() == unused.next()
+  expect (pile.covered_area(), pile.hidden_count, pile.missed_count) == (0, 0, 0)
+
+  pile.place(Outline.disc(), Placement { ..origin, size: 6.0 }, "a")
+  expect pieces(pile, 0).map(piece => piece.size) == [48] and pile.covers().is_empty()
+
+  var strip = Pile<Text>(window, :across)
+  expect strip.place(Outline.disc(), Placement { ..origin, size: 8.0 }, "a") == :kept(0)
+  expect strip.place(Outline.disc(), Placement { ..origin, size: 8.5 }, "b") fails :bad_placement
+}
+
+test "pixels that meet only at the tile's corner are in different fragments" {
+  var pile = Pile<Text>(window, :both)
+  pile.place(Outline.of_rings([ring(-1.0, -1.0, 0.0, 0.0), ring(0.0, 0.0, 1.0, 1.0)]), origin, "a")
+  expect pieces(pile, 0) == [[(0, 0)], [(7, 5)]]
+}
