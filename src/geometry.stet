@@ -21,6 +21,7 @@ internal spec fn Placement.landing(self, point: Point) -> Point {
 }
 
 // Returns the point of the outline that lands at a pixel's center, as for looking up a texture.
+// It knows nothing of copies, so in a window that may wrap, use `Pile.to_outline`.
 pub fn Placement.to_outline(self, x: Int, y: Int) -> Point {
   (cos, sin) = (@angle.cos_full_range(), @angle.sin_full_range())
   (dx, dy) = (F64(x) + 0.5 - @x, F64(y) + 0.5 - @y)

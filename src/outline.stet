@@ -158,6 +158,48 @@ pub fn Outline.footprint(
   if window.encloses(region) { spans } else { fold(spans, window) }
 }
 
+// Finds the highest copy that's over a pixel of the window, and of those the leftmost. It returns
+// the pixel that's to the home copy what (x, y) is to that one.
+//
+// If the caller knows that some copy is over the pixel, the outline's sides can often be skipped.
+internal fn Outline.find_copy(
+  self,
+  placement: Placement,
+  tiling: Tiling,
+  x: Int,
+  y: Int,
+  is_known_over: Bool,
+) -> (Int, Int)? {
+  proved require tiling.window.has(x, y)
+  proved require not is_known_over or @is_over_in(placement, tiling, x, y)
+  claim (result is not none) == @is_over_in(placement, tiling, x, y)
+  claim if result is some((column, row)) { @is_first_copy(placement, tiling, x, y, column, row) }
+
+  home = tiling.home(placement)
+  region = tiling.region(home, home.size * @reach)
+  (width, height) = (tiling.window.width, tiling.window.height)
+
+  // In a region that's no larger than the window, no pixel comes twice.
+  is_sure =
+    is_known_over and region.right - region.left <= width and region.bottom - region.top <= height
+  for row in [y + height, y, y - height] {
+    for column in [x + width, x, x - width] {
+      if region.has(column, row) and (is_sure or @has_center_of(home, column, row)) {
+        return (column, row)
+      }
+    }
+  }
+
+  none
+}
+
+// This asks what draws the footprint, so that the two can't disagree on a tie.
+fn Outline.has_center_of(self, placement: Placement, x: Int, y: Int) -> Bool {
+  claim result == @is_over(placement, x, y)
+
+  not @spans_in(placement, Region { left: x, top: y, right: x + 1, bottom: y + 1 }).is_empty()
+}
+
 fn Outline.spans_in(self, placement: Placement, region: Region) -> List<Span> {
   claim are_in_reading_order(result)
   claim every x: Int, y: Int {
@@ -199,6 +241,29 @@ internal spec fn Outline.is_over_in(
   tiling.window.has(x, y) and any row in repeats(y, tiling.window.height) {
     any column in repeats(x, tiling.window.width) { @is_home_over(placement, tiling, column, row) }
   }
+}
+
+// Says that (column, row) repeats (x, y), and is the last pixel under the home copy that does. The
+// farther down or right it is, the farther up or left is the copy that it stands for.
+internal spec fn Outline.is_first_copy(
+  self,
+  placement: Placement,
+  tiling: Tiling,
+  x: Int,
+  y: Int,
+  column: Int,
+  row: Int,
+) -> Bool {
+  (columns, rows) = (repeats(x, tiling.window.width), repeats(y, tiling.window.height))
+  columns.has(column)
+    and rows.has(row)
+    and @is_home_over(placement, tiling, column, row)
+    and every other_row in rows {
+      every other_column in columns {
+        (other_row, other_column) <= (row, column)
+          or not @is_home_over(placement, tiling, other_column, other_row)
+      }
+    }
 }
 
 internal spec fn Outline.is_home_over(

@@ -4,7 +4,7 @@ import random { Rng }
 
 import ./covers { Cover, are_topmost_first, area_owned, is_seen_in, names }
 import ./fragments { Fragment, are_apart, are_connected, shows }
-import ./geometry { Placement }
+import ./geometry { Placement, Point }
 import ./ground { Ground }
 import ./outline { Outline }
 import ./pixels { Span, Window, are_in_reading_order, has_pixel }
@@ -119,6 +119,32 @@ pub fn Pile.owner(self, x: Int, y: Int) -> u32? {
 
   (column, row) = @tiling().pixel(x, y)
   @ground.owner(column, row)
+}
+
+// Returns where a pixel is on a layer's outline, hidden or not, as for looking up a texture. It
+// answers from the copy that's over the pixel, or from the highest and then leftmost of several,
+// and returns none if there's none. Pixels beyond an edge are treated as they are by `owner`.
+pub fn Pile.to_outline(self, index: Int, x: Int, y: Int) -> Point? {
+  require 0 <= index < @layers.size
+  spec shape = @layers[index]
+  spec pixel = @tiling().pixel(x, y)
+  claim (result is not none) == shape.is_over_in(@tiling(), pixel.0, pixel.1)
+  claim if @owner(x, y) is some(owner) and owner == index { result is not none }
+  claim if result is some(point) {
+    any column: Int, row: Int {
+      shape.outline.is_first_copy(shape.placement, @tiling(), pixel.0, pixel.1, column, row)
+        and identical(point, @tiling().home(shape.placement).to_outline(column, row))
+    }
+  }
+
+  layer = @layers[index]
+  tiling = @tiling()
+  (column, row) = tiling.pixel(x, y)
+  if not (0 <= column < tiling.window.width and 0 <= row < tiling.window.height) { return none }
+
+  is_owner = @ground.owner(column, row) is some(owner) and owner == index
+  (home_x, home_y) = try layer.outline.find_copy(layer.placement, tiling, column, row, is_owner)
+  tiling.home(layer.placement).to_outline(home_x, home_y)
 }
 
 // Returns the whole map of owners, in which pixel (x, y) is at `y * width + x`.

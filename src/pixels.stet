@@ -34,7 +34,7 @@ internal fn Window.encloses(self, region: Region) -> Bool {
 pub data Region { left: Int, top: Int, right: Int, bottom: Int }
   where -max_area <= left <= right <= 2 * max_area and -max_area <= top <= bottom <= 2 * max_area
 
-pub spec fn Region.has(self, x: Int, y: Int) -> Bool { @left <= x < @right and @top <= y < @bottom }
+pub fn Region.has(self, x: Int, y: Int) -> Bool { @left <= x < @right and @top <= y < @bottom }
 
 // The pixels of row y from `start` up to, but not including, `end`.
 pub data Span { y: Int, start: Int, end: Int }

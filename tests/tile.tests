@@ -2,7 +2,7 @@
 
 import random
 
-import fallen { Cover, Kind, Outline, Pile, Placement, Sizes, Window, Wrap }
+import fallen { Cover, Kind, Outline, Pile, Placement, Point, Sizes, Window, Wrap }
 import ./pictures { draw, pixels_of }
 
 const window = Window(8, 6)
@@ -82,11 +82,19 @@ test "a bar that overlaps its own copies has no hole, and doesn't cover itself" 
   expect bar_under_post(:neither).layers[1].fragments.size == 2
 }
 
+test "a pixel's place on the bar comes from the leftmost copy that's over it" {
+  pile = bar_under_post(:across)
+  expect pile.to_outline(1, 0, 2) == Point { x: 4.5, y: -0.5 }
+  expect pile.to_outline(1, 1, 2) == Point { x: -2.5, y: -0.5 }
+  expect pile.to_outline(1, each(7, -1), 2) == Point { x: 3.5, y: -0.5 }
+}
+
 test "an outline that's drawn off center comes in over the other edge, if it's within reach" {
   outline = Outline.polygon(ring(5.0, -1.0, 7.0, 1.0))
   var pile = Pile<Text>(window, :across), tile = Pile<Text>(window, :both)
   pile.place(outline, middle, "a")
   expect pieces(pile, 0) == [[(1, 2), (2, 2), (1, 3), (2, 3)]]
+  expect pile.to_outline(0, 1, 2) == Point { x: 5.5, y: -0.5 } and pile.to_outline(0, 4, 2) is none
   expect tile.place(outline, middle, "a") fails :bad_placement
 }
 
