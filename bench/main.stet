@@ -1,9 +1,9 @@
-// Times the covering of a 4K window with several sorts of shape.
+// Times the covering of a 4K window with several sorts of shape, with and without wrapping.
 
 import math { tau }
 import random
 
-import fallen { Kind, Outline, Pile, Sizes, Window }
+import fallen { Kind, Outline, Pile, Sizes, Window, Wrap }
 
 fn star(points: Int) -> Outline {
   Outline.polygon(List.filled_by(2 * points, i => {
@@ -14,11 +14,14 @@ fn star(points: Int) -> Outline {
 }
 
 fn time(title: Str, outline: Outline, sizes: Sizes) {
-  start = Clock.monotonic()
-  var pile = Pile<u8>(Window(3840, 2160)), rng = random.new(1)
-  pile.cover([Kind { outline, payload: 0, sizes }], edit rng)
-  elapsed = Clock.monotonic() - start
-  Console.print("{title}: {pile.layers.size} kept and {pile.hidden_count} hidden in {elapsed}")
+  for wrap in [Wrap.neither, Wrap.both] {
+    start = Clock.monotonic()
+    var pile = Pile<u8>(Window(3840, 2160), wrap), rng = random.new(1)
+    pile.cover([Kind { outline, payload: 0, sizes }], edit rng)
+    elapsed = Clock.monotonic() - start
+    counts = "{pile.layers.size} kept and {pile.hidden_count} hidden"
+    Console.print("{title}, wrapping {wrap.name}: {counts} in {elapsed}")
+  }
 }
 
 fn main() {

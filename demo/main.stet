@@ -13,6 +13,7 @@ data Options {
   scene: Scene,    // leaves, terrazzo or chart
   file: cli.File,  // the BMP file to write
   seed: Int = 1,   // each seed gives a different picture
+  tile: Bool,      // wrap both ways, so that copies of the picture join without a seam
 }
 
 Options is cli.Cli { scene as "SCENE", file as "FILE" }
@@ -22,7 +23,7 @@ fn main() -> u8 {
   scene = options.scene
 
   var rng = random.new(options.seed)
-  var pile = Pile<Look>(Window(1200, 800))
+  var pile = Pile<Look>(Window(1200, 800), wrap: if options.tile { :both } else { :neither })
   pile.cover(scene.kinds(edit rng), edit rng, scene.coverage)
 
   picture = bitmap.encode(pile.window(), (x, y) => scene.color_at(pile, x, y))

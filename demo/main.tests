@@ -1,3 +1,4 @@
+import fallen { Placement }
 import ./bitmap { Color }
 
 test "a bitmap has its rows from the bottom up, with blue first" {
@@ -13,6 +14,29 @@ test "each scene shows its ground only where no shape fell" {
   for y in 0..30 {
     for x in 0..40 {
       expect (scene.color_at(pile, x, y) == Color.of(scene.ground)) == (pile.owner(x, y) is none)
+    }
+  }
+}
+
+// A break in a vein or a shadow would stay at the edge, while the rest of the picture moved.
+test "a tile is the same picture wherever it's cut" {
+  scene = each(Scene.all)
+  window = Window(210, 200)
+  var rng = random.new(1), pile = Pile<Look>(window, :both), rolled = Pile<Look>(window, :both)
+  pile.cover(scene.kinds(edit rng), edit rng, scene.coverage)
+  for layer in pile.layers {
+    moved = Placement {
+      ..layer.placement,
+      x: layer.placement.x + 90.0,
+      y: layer.placement.y - 70.0,
+    }
+
+    rolled.place(layer.outline, moved, layer.payload)
+  }
+
+  for y in 0..window.height {
+    for x in 0..window.width {
+      expect scene.color_at(rolled, x + 90, y - 70) == scene.color_at(pile, x, y)
     }
   }
 }

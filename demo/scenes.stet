@@ -80,7 +80,8 @@ pub fn Scene.color_at(self, pile: Pile<Look>, x: Int, y: Int) -> Color {
   if self is not :leaves { return layer.payload.color }
 
   depth = F64(index) / F64(pile.layers.size)
-  light = (1.05 - 0.6 * depth) * shadow(pile, x, y, index) * veins(layer.placement.to_outline(x, y))
+  point = pile.to_outline(index, x, y) else panic("a pixel's owner is over it")
+  light = (1.05 - 0.6 * depth) * shadow(pile, x, y, index) * veins(point)
   layer.payload.color.times(light)
 }
 
