@@ -2,18 +2,18 @@
 
 import random
 
-import fallen { Kind, Outline, Pile, Sizes, Window }
+import fallen { Kind, Outline, Pile, Sizes, Window, Wrap }
 
-fn check(window: Window) {
+fn check(window: Window, wrap: Wrap = :neither) {
   arrow = Outline.polygon([(1.0, 0.0), (-0.8, 0.7), (-0.3, 0.0), (-0.8, -0.7)])
   sizes = Sizes { smallest: 4.0, largest: 300.0, falloff: 3.0 }
   kinds = [arrow, Outline.disc()].map(outline => Kind { outline, payload: true, sizes })
-  var pile = Pile<Bool>(window), rng = random.new(1)
+  var pile = Pile<Bool>(window, wrap), rng = random.new(1)
   pile.cover(kinds, edit rng)
 
   var painted: List<u32?> = List.filled(window.area(), none)
   for index, layer in reverse pile.layers {
-    footprint = layer.outline.footprint(layer.placement, window)
+    footprint = layer.outline.footprint(layer.placement, window, wrap)
     for span in footprint {
       row = span.y * window.width
       painted[row + span.start..row + span.end].fill(u32(index))
@@ -25,10 +25,23 @@ fn check(window: Window) {
 
   if painted.has(none) { panic("some ground still shows") }
   if painted != pile.owners() { panic("a pixel doesn't belong to its topmost shape") }
+
+  for y in 0..window.height {
+    for x in 0..window.width {
+      index = pile.owner(x, y) else panic("some ground still shows")
+      point = pile.to_outline(index, x, y) else panic("a pixel isn't on its owner's outline")
+      if point.x.hypot(point.y) > pile.layers[index].outline.reach + 1e-9 {
+        panic("a pixel's place came from the wrong copy")
+      }
+    }
+  }
 }
 
 fn main() {
   check(Window(3840, 2160))
   check(Window(100_000, 8))
   check(Window(8, 100_000))
+  check(Window(3840, 2160), :both)
+  check(Window(100_000, 8), :across)
+  check(Window(8, 100_000), :down)
 }
