@@ -164,7 +164,21 @@ fn link_across(edit links: [Int], spans: [Span], width: Int) {
 
   var first = 0
   for i, span in spans {
+    invariant point_back(links) and 0 <= first <= i and (i == 0 or first < i)
+    invariant i == 0 or spans[first].y == spans[i - 1].y
+    invariant every k in 0..first { spans[k].y < spans[first].y }
+    invariant every labels: List<Int> {
+      labels.size != spans.size
+        or follows(labels, links)
+          == (follows(labels, old links) and matches_sides(labels, spans, width, i))
+    }
+
     if span.y != spans[first].y { first = i }
+    prove every k in 0..i {
+      faces_across(spans[k], span, width)
+        == (k == first and spans[first].start == 0 and span.end == width)
+    }
+
     if spans[first].start == 0 and span.end == width { join(edit links, first, i) }
   }
 }
@@ -182,11 +196,30 @@ fn link_down(edit links: [Int], spans: [Span], height: Int) {
 
   var first_top = 0
   for i, span in spans {
+    invariant point_back(links) and 0 <= first_top <= i
+    invariant i == spans.size
+      or every k in 0..first_top { spans[k].end <= spans[i].start and spans[i].y == height - 1 }
+
+    invariant every labels: List<Int> {
+      labels.size != spans.size
+        or follows(labels, links)
+          == (follows(labels, old links) and matches_ends(labels, spans, height, i))
+    }
+
     if span.y != height - 1 { continue }
     while spans[first_top].y == 0 and spans[first_top].end <= span.start { first_top += 1 }
 
     var top = first_top
     while top < i and spans[top].y == 0 and spans[top].start < span.end {
+      invariant point_back(links) and first_top <= top <= i
+      invariant every labels: List<Int> {
+        labels.size != spans.size
+          or follows(labels, links)
+            == (follows(labels, old links)
+              and matches_ends(labels, spans, height, i)
+              and matches_top(labels, spans, height, i, top))
+      }
+
       join(edit links, top, i)
       top += 1
     }

@@ -155,6 +155,10 @@ pub fn Outline.footprint(
   home = tiling.home(placement)
   region = tiling.region(home, home.size * @reach)
   spans = @spans_in(home, region)
+  prove every span in spans { region.top <= span.y < region.bottom } by {
+    prove has_pixel(spans, span.start, span.y)
+  }
+
   if window.encloses(region) { spans } else { fold(spans, window) }
 }
 
@@ -197,7 +201,9 @@ internal fn Outline.find_copy(
 fn Outline.has_center_of(self, placement: Placement, x: Int, y: Int) -> Bool {
   claim result == @is_over(placement, x, y)
 
-  not @spans_in(placement, Region { left: x, top: y, right: x + 1, bottom: y + 1 }).is_empty()
+  spans = @spans_in(placement, Region { left: x, top: y, right: x + 1, bottom: y + 1 })
+  prove spans.is_empty() or has_pixel(spans, spans[0].start, spans[0].y)
+  not spans.is_empty()
 }
 
 fn Outline.spans_in(self, placement: Placement, region: Region) -> List<Span> {

@@ -257,6 +257,10 @@ pub fn Pile.place(
     return :hidden
   }
 
+  prove every span in visible { @ground.window.holds(span) } by {
+    prove has_pixel(visible, span.start, span.y) and has_pixel(visible, span.end - 1, span.y)
+  }
+
   covered_by = covers.over(@ground, footprint, index)
   @layers.push(Layer {
     payload,
@@ -286,6 +290,7 @@ pub fn Pile.place(
 
   // Its first visible pixel shows that a kept shape owns one.
   prove has_pixel(visible, visible[0].start, visible[0].y)
+  prove @owner(visible[0].start, visible[0].y) == index
   :kept(index)
 }
 

@@ -76,23 +76,52 @@ pub fn fold(spans: [Span], window: Window) -> List<Span> {
 
   var pieces = List<Span>()
   pieces.reserve(2 * spans.size)
-  for span in spans {
-    y = span.y.floor_mod(window.height)
-    for shift in [-window.width, 0, window.width] {
-      (start, end) = (max(span.start - shift, 0), min(span.end - shift, window.width))
-      if start < end { pieces.push(Span { y, start, end }) }
+  for i, span in spans {
+    invariant every piece in pieces { piece.start < piece.end }
+    invariant every x: Int, y: Int {
+      has_pixel(pieces, x, y) == (window.has(x, y) and has_repeat(spans[..i], window, x, y))
+    }
+
+    add_pieces(edit pieces, span, window)
+    prove every x: Int, y: Int {
+      has_repeat(spans[..i + 1], window, x, y)
+        == (has_repeat(spans[..i], window, x, y) or repeats_at(span, window, x, y))
     }
   }
 
+  spec unsorted = pieces
   pieces.sort_by(piece => (piece.y, piece.start))
+  prove every x: Int, y: Int { has_pixel(pieces, x, y) == has_pixel(unsorted, x, y) }
   merge(pieces)
 }
 
-// Says that some spans have a pixel, or the same pixel of one of the eight tiles around it.
-pub spec fn has_repeat(spans: [Span], window: Window, x: Int, y: Int) -> Bool {
-  any row in repeats(y, window.height) {
-    any column in repeats(x, window.width) { has_pixel(spans, column, row) }
+// Cuts a span at the window's left and right edges, and moves each piece into the window.
+fn add_pieces(edit pieces: List<Span>, span: Span, window: Window) {
+  proved require -window.height <= span.y < 2 * window.height
+  claim every piece in pieces { piece.start < piece.end or (old pieces).has(piece) }
+  claim every x: Int, y: Int {
+    has_pixel(pieces, x, y)
+      == (has_pixel(old pieces, x, y) or (window.has(x, y) and repeats_at(span, window, x, y)))
   }
+
+  y = span.y.floor_mod(window.height)
+  prove y == span.y or y == span.y + window.height or y == span.y - window.height
+  for shift in [-window.width, 0, window.width] {
+    (start, end) = (max(span.start - shift, 0), min(span.end - shift, window.width))
+    if start < end { pieces.push(Span { y, start, end }) }
+  }
+}
+
+// Says that a span has a pixel, or the same pixel of one of the eight tiles around it.
+spec fn repeats_at(span: Span, window: Window, x: Int, y: Int) -> Bool {
+  (span.y == y - window.height or span.y == y or span.y == y + window.height)
+    and (span.has(x - window.width, span.y)
+      or span.has(x, span.y)
+      or span.has(x + window.width, span.y))
+}
+
+pub spec fn has_repeat(spans: [Span], window: Window, x: Int, y: Int) -> Bool {
+  any span in spans { repeats_at(span, window, x, y) }
 }
 
 pub spec fn repeats(pixel: Int, period: Int) -> [Int] { [pixel - period, pixel, pixel + period] }
@@ -111,7 +140,13 @@ fn merge(pieces: [Span]) -> List<Span> {
 
   var spans = List<Span>()
   spans.reserve(pieces.size)
-  for piece in pieces {
+  for i, piece in pieces {
+    invariant are_in_reading_order(spans)
+    invariant i == pieces.size
+      or every span in spans { (span.y, span.start) <= (pieces[i].y, pieces[i].start) }
+
+    invariant every x: Int, y: Int { has_pixel(spans, x, y) == has_pixel(pieces[..i], x, y) }
+
     if edit spans.last() is some(last) and last.y == piece.y and piece.start <= last.end {
       last.end = max(last.end, piece.end)
     } else {
