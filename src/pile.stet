@@ -9,7 +9,7 @@ import ./ground { Ground }
 import ./outline { Outline }
 import ./pixels { Span, Window, are_in_reading_order, has_pixel }
 import ./problem { Problem }
-import ./rain { Kind, Rain, fits }
+import ./rain { Kind, Rain, falls_within, fits }
 import ./tiling { Tiling, Wrap }
 
 // A shape that can be seen, at least in part.
@@ -333,6 +333,10 @@ pub fn Pile.cover(
     }
   }
 
+  claim before Pile<T>.place(pile, _, placement, _) {
+    falls_within(placement, pile.window(), pile.wrap)
+  }
+
   // Every shape that falls is kept or counted.
   claim if succeeds or fails :out_of_drops {
     @layers.size + @hidden_count + @missed_count
@@ -372,6 +376,26 @@ pub spec fn Pile.extends(self, earlier: Pile<T>) -> Bool {
     })
     and @layers.size >= earlier.layers.size
     and every index, layer in earlier.layers { identical(@layers[index], layer) }
+}
+
+// Someone who walks across a floor of tiles finds the same owners in each, and none off its side.
+pub proof fn owners_repeat(pile: Pile<Int>, x: Int, y: Int, other_x: Int, other_y: Int) {
+  spec window = pile.window()
+  claim if pile.wrap is :across | :both and other_x == x + window.width {
+    pile.owner(other_x, y) == pile.owner(x, y)
+  }
+
+  claim if pile.wrap is :down | :both and other_y == y + window.height {
+    pile.owner(x, other_y) == pile.owner(x, y)
+  }
+
+  claim if pile.wrap is :neither | :down and not (0 <= x < window.width) {
+    pile.owner(x, y) is none
+  }
+
+  claim if pile.wrap is :neither | :across and not (0 <= y < window.height) {
+    pile.owner(x, y) is none
+  }
 }
 
 proof fn seen_in_footprint<T: Owned>(

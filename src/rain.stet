@@ -143,6 +143,8 @@ pub fn Rain.next(self, edit rng: Rng) -> Drop {
     source.kind == result.kind and fits(result.placement, source.sizes, source.angles)
   }
 
+  claim falls_within(result.placement, @window, @wrap)
+
   mark = rng.float() * @totals[@totals.size - 1]
   source = @sources[@totals.partition_point(total => total <= mark)]
   size = source.sizes.pick(rng.float())
@@ -153,9 +155,20 @@ pub fn Rain.next(self, edit rng: Rng) -> Drop {
 }
 
 fn pick_center(edit rng: Rng, length: Int, wraps: Bool, reach: F64) -> F64 {
+  require 1 <= length < 1 << 32
+  claim if wraps { is_within(result, length) }
+
   margin = if wraps { 0.0 } else { reach }
   between(edit rng, -margin, F64(length) + margin)
 }
+
+// Says that a center is within the window, in each direction that wraps.
+pub spec fn falls_within(placement: Placement, window: Window, wrap: Wrap) -> Bool {
+  (wrap is :neither | :down or is_within(placement.x, window.width))
+    and (wrap is :neither | :across or is_within(placement.y, window.height))
+}
+
+spec fn is_within(center: F64, length: Int) -> Bool { 0.0 <= center <= F64(length) + 1e-5 }
 
 // A size that isn't a number is left to `Pile.place`, which refuses it.
 pub spec fn fits(placement: Placement, sizes: Sizes, angles: Angles) -> Bool {

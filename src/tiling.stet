@@ -39,6 +39,10 @@ pub fn Tiling.pixel(self, x: Int, y: Int) -> (Int, Int) {
 
 // Returns the copy whose center is within the window, in each direction that wraps.
 pub fn Tiling.home(self, placement: Placement) -> Placement {
+  claim identical((result.size, result.angle), (placement.size, placement.angle))
+  claim if @wrap is :neither | :down { identical(result.x, placement.x) }
+  claim if @wrap is :neither | :across { identical(result.y, placement.y) }
+
   Placement {
     ..placement,
     x: if @wrap.is_across { placement.x.floor_mod(F64(@window.width)) } else { placement.x },
