@@ -32,7 +32,8 @@
 - A pixel whose center is exactly on a polygon's left or top side is inside it, and one on its right
   or bottom side isn't. So polygons that share a side have no crack or overlap between them, if its
   ends land on exactly the same numbers. Tiles that are turned, even by half a turn, or have a size
-  such as 2.2, may be rounded apart at a pixel whose center is on the seam.
+  such as 2.2, may be rounded apart at a pixel whose center is on the seam. So may those whose
+  centers are outside a window that wraps, since moving a center into the window can round it.
 - A pixel whose center is exactly on the left half of a disc's rim is inside it. One on the right half,
   or at the very top or bottom, isn't.
 - An outline that encloses no area is refused, since it could never cover anything. So is one whose

@@ -41,10 +41,52 @@ The demo draws `leaves`, `terrazzo` or a gray test `chart`, and is a good place 
     stet build demo/main.stet -o tmp/demo
     tmp/demo leaves tmp/leaves.bmp --seed 3
 
+## Making a seamless tile
+Give the pile a `wrap`, and a shape that runs off one edge of the window comes back in at the other. This
+prints a tile two by two, with a vein down each leaf:
+
+```stet
+import random
+import shapes/fallen { Kind, Outline, Pile, Sizes, Window }
+
+fn main() {
+  leaf = Outline.polygon([(1.0, 0.0), (0.0, 0.5), (-1.0, 0.0), (0.0, -0.5)])
+  kinds = [Kind<Text> { outline: leaf, payload: "o", sizes: Sizes { smallest: 5.0, largest: 8.0 } }]
+
+  var pile = Pile<Text>(Window(32, 14), wrap: :both), rng = random.new(7)
+  pile.cover(kinds, edit rng, coverage: 0.35)
+
+  // Pixels beyond an edge repeat those inside, so there's no need to wrap x and y yourself.
+  for y in 0..28 {
+    var line = ""
+    for x in 0..64 {
+      if pile.owner(x, y) is some(index) and pile.to_outline(index, x, y) is some(point) {
+        line.add(if point.y.abs() < 0.08 { "#" } else { pile.layers[index].payload })
+      } else {
+        line.add(".")
+      }
+    }
+
+    Console.print(line)
+  }
+}
+```
+
+The demo draws any of its scenes that way, with `tmp/demo leaves tmp/tile.bmp --tile`.
+
+- **Use `pile.to_outline` for textures,** and pass `pile.wrap` to `footprint`. A `Placement` or a `Window`
+  alone doesn't know that the pile wraps.
+- **A shape can't outreach the tile.** Its size times its outline's `reach` may be at most the width if the
+  window wraps across, and at most the height if it wraps down. Beyond that, `place` fails with
+  `bad_placement`, and `cover` with `bad_sizes`.
+- **It's still one shape,** with one layer and its placement as given. A piece that crosses an edge is one
+  fragment, whose spans stay inside the window.
+
 ## What you supply
 | | |
 |-|-|
 | `Window(width, height)` | Pixel (0, 0) is at the top left. It can have up to 2^32 - 1 pixels, and a pile takes at least 5 bytes for each. |
+| `Pile<T>(window, wrap)` | An empty pile, whose payloads are of type T. The window wraps `:across` (left to right), `:down` (top to bottom), `:both` ways or, by default, `:neither`. |
 | `Outline.polygon(corners)`, `Outline.of_rings(rings)`, `Outline.disc()` | Draw it around (0, 0), which is the center that it turns about. A ring inside another is a hole (the even-odd rule). |
 | `Kind { outline, payload, sizes, angles, weight }` | One sort of shape. The payload is any value of yours, and is copied for each shape that's kept. `weight` says how often the kind falls, compared with the others, and is 1 by default. |
 | `Sizes { smallest, largest, falloff }` | Pixels for each unit of the outline, so a disc's size is its radius. A size's chance goes as `size^-falloff`. The default, 0, is uniform, and 3 looks the same at any zoom. |
@@ -52,10 +94,11 @@ The demo draws `leaves`, `terrazzo` or a gray test `chart`, and is a good place 
 
 `pile.cover(kinds, edit rng, coverage, max_drops)` drops shapes until that share of the window is
 covered, which by default is all of it. They fall as if on an endless floor, so those centered outside
-the window are included when they reach in. The same inputs and seed give the same pile. Call it again
-to cover more, or to put other kinds underneath. Shapes that are much smaller or thinner than a pixel,
-or drawn far from (0, 0), can take almost forever. So if the sizes or outlines come from outside, pass
-`max_drops`, and it fails with `out_of_drops` there.
+the window are included when they reach in. In a direction that wraps, they're all centered within it.
+The same inputs and seed give the same pile. Call it again to cover more, or to put other kinds
+underneath. Shapes that are much smaller or thinner than a pixel, or drawn far from (0, 0), can take
+almost forever. So if the sizes or outlines come from outside, pass `max_drops`, and it fails with
+`out_of_drops` there.
 
 `pile.place(outline, Placement { x, y, size, angle }, payload)` slips in one shape where you choose,
 and returns `:kept(index)`, `:hidden` or `:missed`.
@@ -66,33 +109,42 @@ Bad input fails with a `Problem`, and changes nothing.
 | | |
 |-|-|
 | `pile.layers` | The shapes that show, topmost first. Each has its `payload`, `outline` and `placement`. |
-| `pile.owner(x, y)`, `pile.owners()` | The index of the layer at one pixel, or at all of them, row by row. It's none for bare ground. |
+| `pile.owner(x, y)`, `pile.owners()` | The index of the layer at one pixel, or at all of them, row by row. It's none for bare ground. A pixel beyond a wrapping edge has the owner of the one that it repeats, and beyond any other edge has none. |
 | `layer.fragments` | Its visible pieces, each joined side to side. A piece has `spans`, and a `Span { y, start, end }` leaves out `end`. |
 | `layer.covered_by`, `pile.covers()` | Each `Cover { above, below, area }` says that `above` is what's seen at `area` pixels of `below`. |
 | `pile.hidden_count`, `pile.missed_count` | How many shapes were discarded because they were completely hidden, or were over no pixel. |
 | `pile.coverage()`, `pile.covered_area()`, `pile.uncovered()` | The share and the number of pixels that are covered, and the spans that aren't. |
-| `outline.footprint(placement, window)` | All the pixels that a shape is over, hidden or not. These are the ones whose centers are inside it. |
-| `placement.to_outline(x, y)` | Where a pixel is on the outline, for textures. |
+| `outline.footprint(placement, window, wrap)` | All the pixels that a shape is over, hidden or not. These are the ones whose centers are inside it, or inside a copy of it. `wrap` is `:neither` by default. |
+| `pile.to_outline(index, x, y)` | Where a pixel is on a layer's outline, for textures, in any window. It answers from the copy that's over the pixel (the highest and then leftmost, if several are), and is none if there's none. |
+| `placement.to_outline(x, y)` | The same for any pixel, on the shape or off it, with no regard for wrapping. |
 
 Covering all of a 3840 by 2160 window took 0.5 seconds with discs of radius 2 to 500 (850,000 drops),
-and 4 seconds with stars of 3 to 6 (3.6 million drops). bench/main.stet times those. A window
-of 16,384 by 16,384 took 21 seconds and 2.2 GB, with discs of radius 4 to 500. Rows of millions of pixels
-are slow: with discs of radius 1 to 3, one row of 16 million took 3 minutes, and 4000 by 4000 took 6 seconds.
+and 4 seconds with stars of 3 to 6 (3.6 million drops). bench/main.stet times those, and tiles of
+that size take as long. A window of 16,384 by 16,384 took 21 seconds and 2.2 GB, with discs of radius 4 to
+500. Rows of millions of pixels are slow: with discs of radius 1 to 3, one row of 16 million took 3 minutes,
+and 4000 by 4000 took 6 seconds.
+
+`pile.to_outline` is quick at a pixel that the layer owns. Elsewhere, or if the shape reaches about half
+across its tile or more, it may go through all the outline's corners.
 
 ## What's proved
 These hold for every call that returns, so they don't rule out a panic. They're checked for the payload
 types used in this folder.
 
-**Of every pile,** however it was made:
+**Of every pile,** however it was made and whether or not it wraps:
 - A pixel belongs to the topmost layer that's over it, and to nobody if there's none.
 - Every layer shows. Its fragments have exactly the pixels that it owns, each fragment is joined side to
-  side, and no two of them touch or overlap.
+  side, and no two of them touch or overlap. Pixels that face each other over a wrapping edge count as
+  side to side.
 - A layer's covers name exactly the other layers that are seen over it, once each, topmost first.
-- `owners()`, `uncovered()` and `covered_area()` agree with `owner(x, y)` at every pixel.
+- `owners()`, `uncovered()` and `covered_area()` agree with `owner(x, y)` at every pixel of the window.
+- Owners repeat beyond a wrapping edge, and there are none beyond any other.
+- `pile.to_outline` has an answer exactly where the layer is over the pixel, so always for its owner. It
+  comes from the highest copy that's over the pixel, and of those the leftmost.
 
 **Of `place`:**
-- It refuses just the placements that aren't finite, have no size or reach too far, and a refusal changes
-  nothing.
+- It refuses just the placements that aren't finite, have no size or reach too far (past 10^12 pixels, or a
+  tile's limit), and a refusal changes nothing.
 - The shape gets exactly the pixels of its footprint that had no owner. Each cover's `area` is the number
   of the footprint's pixels that its `above` owns.
 - The shape is kept, with its payload, outline and placement, exactly if it gets a pixel. Otherwise it's
@@ -106,7 +158,8 @@ types used in this folder.
 - Each shape that falls adds one to the total of the layers, `hidden_count` and `missed_count`.
 - Each shape is placed just as it was drawn, with the outline and payload of a kind whose weight is above
   0. Its size isn't outside that kind's sizes, and its angle is within 10^-9 of that kind's angles, if
-  those are within a million radians of 0.
+  those are within a million radians of 0. In a direction that wraps, its center is within the window, give
+  or take 10^-5 of a pixel.
 
 **Of outlines:**
 - An outline keeps every corner of every ring, and its `reach` is the distance to the farthest of them.
@@ -114,18 +167,23 @@ types used in this folder.
 - A footprint has exactly the window's pixels that the shape is over, in reading order. For a polygon, that
   means that an odd number of sides, from all its rings, cross the pixel's row at or left of its center. For
   a disc, it means that the center is on that row's chord.
+- In a tile, a footprint is the pixels of the copy that's centered in the window, folded in from the
+  tiles around it, once each.
 
 The proofs stop at the float formulas for where a corner lands, where a side crosses a row and how long a
-chord is. They take those as the meaning of "over", rounding included.
+chord is. In a tile, they also stop at those for which copy is centered in the window, and for the box that
+holds it. They take all those as the meaning of "over", rounding included.
 
 ## What's only tested
 - That those formulas are true to geometry. They're compared with exact arithmetic, on ties and to a
   thousandth of a pixel at sizes up to the limit, and with trigonometry for turned shapes and `to_outline`.
-- That shapes fall evenly up to the corners, with the weights, sizes and angles asked for. The chances are
-  compared with integration, and the drops with a model that uses a wide floor, by statistics.
-- The defaults, and that the same seed gives the same pile.
-- That `cover` accepts good input and finishes, which depends on chance, and that it changes nothing when it
-  refuses bad input.
+  Tiles are compared with a model that tries each copy in exact arithmetic, with centers up to 2^51 away.
+- That moving every shape by whole pixels only rolls a tile around, and the demo's veins and shadows with it.
+- That shapes fall evenly up to the corners, wrapping or not, with the weights, sizes and angles asked for.
+  The chances are compared with integration, and the drops with a model that uses a wide floor, by statistics.
+- The defaults, and that the same seed gives the same pile, as it did before windows could wrap.
+- That `cover` accepts good input and finishes, which depends on chance, and that it refuses bad input, such
+  as a kind that's too large for a tile, without changing anything.
 - Which outlines are refused. They're compared with an exact rule on small grids, and with known areas near
   the limit. One with no area can still be accepted if it's traced twice with different corners, and is
   built to cross itself at the very height where its sides are paired up.

@@ -25,6 +25,7 @@ pub data Layer<T: Owned> {
 
 pub fn Layer.visible_area(self) -> Int { @fragments.sum(fragment => fragment.area()) }
 
+// This leaves aside any copies, which `is_over_in` allows for.
 pub spec fn Layer.is_over(self, x: Int, y: Int) -> Bool { @outline.is_over(@placement, x, y) }
 
 spec fn Layer.is_over_in(self, tiling: Tiling, x: Int, y: Int) -> Bool {

@@ -1,0 +1,24 @@
+#!/bin/sh
+# Runs each example in README.md from a project of its own, as a newcomer would.
+set -eu
+
+package=$(pwd)
+work=$(mktemp -d)
+trap 'rm -rf "$work"' EXIT
+cd "$work"
+stet new app tool empty >/dev/null
+cd app
+stet add "$package" shapes/fallen >/dev/null
+
+for number in 1 2; do
+  awk -v wanted="$number" '/^```/ { inside = /stet/ && ++seen == wanted; next } inside' \
+    "$package/README.md" >src/main.stet
+  stet run src/main.stet >"../printed$number"
+done
+
+# The second prints four copies of a tile, which has leaves, veins and ground.
+cd ..
+head -n 14 printed2 | cut -c 1-32 >tile
+paste -d '\0' tile tile >row
+cat row row | cmp - printed2
+for mark in o '#' .; do grep -qF "$mark" tile; done
