@@ -178,6 +178,8 @@ pub fn Pile.covered_area(self) -> Int {
 
 // Returns the share of the window that's covered, from 0 to 1.
 pub fn Pile.coverage(self) -> F64 {
+  claim not result.is_nan()
+
   // Rounding never hides a bare pixel, even in the largest window.
   claim if result >= 1.0 { @covered_area() >= @window().width * @window().height }
 
@@ -364,6 +366,8 @@ pub fn Pile.cover(
     drops += 1
   }
 
+  // The loop's test settles this, since neither side is NaN.
+  prove @coverage() >= coverage
   proof ground.full_is_owned(@ground)
 }
 
