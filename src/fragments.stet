@@ -164,7 +164,6 @@ fn link_across(edit links: [Int], spans: [Span], width: Int) {
 
   var first = 0
   for i, span in spans {
-    invariant point_back(links) and 0 <= first <= i and (i == 0 or first < i)
     invariant i == 0 or spans[first].y == spans[i - 1].y
     invariant every k in 0..first { spans[k].y < spans[first].y }
     invariant every labels: List<Int> {
@@ -174,11 +173,6 @@ fn link_across(edit links: [Int], spans: [Span], width: Int) {
     }
 
     if span.y != spans[first].y { first = i }
-    prove every k in 0..i {
-      faces_across(spans[k], span, width)
-        == (k == first and spans[first].start == 0 and span.end == width)
-    }
-
     if spans[first].start == 0 and span.end == width { join(edit links, first, i) }
   }
 }

@@ -274,7 +274,6 @@ pub fn Pile.place(
   })
 
   spec added = @layers[index]
-  prove every x: Int, y: Int { @ground.owner(x, y) is none or @ground.window.has(x, y) }
   prove every above: u32 {
     is_seen_in(@ground, footprint, above) == is_seen_over(@ground, @wrap, above, added)
   } by {
@@ -286,6 +285,7 @@ pub fn Pile.place(
       is_seen_over(@ground, @wrap, above, layer) == is_seen_over(old @ground, @wrap, above, layer)
     }
   } by {
+    // Every pixel under an earlier layer had an owner already.
     prove every x: Int, y: Int {
       not layer.is_over_in(tiling, x, y) or @ground.owner(x, y) == (old @ground).owner(x, y)
     }

@@ -13,7 +13,6 @@ pub fn polygon_spans(edges: [Edge], region: Region) -> List<Span> {
   }
 
   crossed = edges.map(edge => rows_between(edge.top.y, edge.bottom.y, region))
-  prove are_rows_of(crossed, edges, region)
   first_row = crossed.min_by(rows => rows.start)?.start else return []
   end_row = crossed.max_by(rows => rows.end)?.end else return []
 

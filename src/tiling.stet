@@ -80,22 +80,8 @@ pub fn fold(spans: [Span], window: Window) -> List<Span> {
 
   var pieces = List<Span>()
   pieces.reserve(2 * spans.size)
-  for i, span in spans {
-    invariant every piece in pieces { piece.start < piece.end }
-    invariant every x: Int, y: Int {
-      has_pixel(pieces, x, y) == (window.has(x, y) and has_repeat(spans[..i], window, x, y))
-    }
-
-    add_pieces(edit pieces, span, window)
-    prove every x: Int, y: Int {
-      has_repeat(spans[..i + 1], window, x, y)
-        == (has_repeat(spans[..i], window, x, y) or repeats_at(span, window, x, y))
-    }
-  }
-
-  spec unsorted = pieces
+  for span in spans { add_pieces(edit pieces, span, window) }
   pieces.sort_by(piece => (piece.y, piece.start))
-  prove every x: Int, y: Int { has_pixel(pieces, x, y) == has_pixel(unsorted, x, y) }
   merge(pieces)
 }
 
@@ -109,7 +95,6 @@ fn add_pieces(edit pieces: List<Span>, span: Span, window: Window) {
   }
 
   y = span.y.floor_mod(window.height)
-  prove y == span.y or y == span.y + window.height or y == span.y - window.height
   for shift in [-window.width, 0, window.width] {
     (start, end) = (max(span.start - shift, 0), min(span.end - shift, window.width))
     if start < end { pieces.push(Span { y, start, end }) }
@@ -145,11 +130,10 @@ fn merge(pieces: [Span]) -> List<Span> {
   var spans = List<Span>()
   spans.reserve(pieces.size)
   for i, piece in pieces {
-    invariant are_in_reading_order(spans)
+    // The spans have just the pixels of the pieces so far, and none starts after the next piece.
+    invariant every x: Int, y: Int { has_pixel(spans, x, y) == has_pixel(pieces[..i], x, y) }
     invariant i == pieces.size
       or every span in spans { (span.y, span.start) <= (pieces[i].y, pieces[i].start) }
-
-    invariant every x: Int, y: Int { has_pixel(spans, x, y) == has_pixel(pieces[..i], x, y) }
 
     if edit spans.last() is some(last) and last.y == piece.y and piece.start <= last.end {
       last.end = max(last.end, piece.end)

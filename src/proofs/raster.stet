@@ -8,12 +8,6 @@ spec fn crosses(edge: Edge, y: Int, region: Region) -> Bool {
   region.top <= y < region.bottom and is_within(y, edge.top.y, edge.bottom.y)
 }
 
-spec fn are_rows_of(crossed: [Rows], edges: [Edge], region: Region) -> Bool {
-  crossed.size == edges.size and every i, rows in crossed {
-    every y: Int { rows.has(y) == crosses(edges[i], y, region) }
-  }
-}
-
 // The column at which an edge crosses a row, if it does.
 spec fn crossing(edge: Edge, y: Int, region: Region) -> [Int] {
   if crosses(edge, y, region) {
