@@ -1,24 +1,29 @@
 # Notes
 
 ## Open questions
-- **Which copy's center is "nearest the top"?** Here it's the highest, even if that's above the
-  window. Measuring to the window's top edge instead would make a texture depend on where the tile
-  is cut, against rule 8.
+- **Should a speck's pixel go bare even when a layer that stays lies under it?** The ticket says that
+  a speck's pixels go back to bare ground, but there that would break rule 1: the lower layer would
+  have a hole, and the next shape to fall would be seen through it, over a layer that's higher up. So
+  such a pixel goes to the topmost layer that stays and is over it, and only the others go bare. A
+  sweep may then lower the coverage by less than the specks' area, or not at all.
 
 ## Rules that must always hold
 1. Every covered pixel belongs to the topmost shape over it, and a pixel with no shape over it belongs
-   to nobody. Where a window wraps, a shape is over a pixel if any of its copies is.
+   to nobody. Where a window wraps, a shape is over a pixel if any of its copies is. A shape that
+   was discarded or swept out is no longer over anything.
 2. Adding shapes never changes a pixel's owner, or anything else about the shapes already there.
 3. A shape's fragments are exactly the pixels that it owns, in connected pieces. Pixels that face each
    other over a wrapping edge are side to side.
 4. The record of covers names exactly the shapes that are seen over each shape.
-5. A shape is kept if any of it shows. Otherwise it's counted and discarded.
+5. A shape is kept if any of it shows, until it's swept out. Otherwise it's counted and discarded.
 6. Shapes fall as thickly on the edges and corners of the window as on its middle, in the same mix,
    whether or not those edges wrap.
 7. Dropping stops with the first shape that hides enough ground, and not before.
 8. A tile has no seam. Moving every shape by the same whole number of pixels, in a direction that
    wraps, only rolls the picture around. Rounding aside, each layer keeps its area, its covers and its
    number of fragments.
+9. After a sweep, no layer shows fewer pixels than the least, so the same sweep again removes nothing.
+10. A sweep removes only specks, and no other layer loses a pixel.
 
 ## Other rules
 - To cover a shape is to be seen over it. Two shapes that overlap only underneath a third don't cover
@@ -51,4 +56,10 @@
 - A pixel beyond a wrapping edge has the owner, and the place on an outline, of the pixel that it
   repeats. One beyond any other edge has neither.
 - Where several copies of a shape are over a pixel, its place on the outline comes from the one whose
-  center is highest, and of those the leftmost.
+  center is highest, even if that's above the window, and of those the leftmost.
+- A speck is a layer that shows fewer pixels than the least, in all its fragments together, when the
+  sweep begins. It goes even if removing the specks above it would have let it show enough.
+- The layers that stay keep their order, payloads, outlines and placements, and are numbered from 0
+  again. Their fragments and covers are as if the specks had never fallen.
+- A sweep doesn't bring back a hidden shape, even one that only specks hid. The counts of hidden and
+  missed shapes stay as they are, and specks are in neither.
