@@ -111,6 +111,24 @@ pub fn Ground.slip_under(edit self, footprint: [Span], owner: u32) -> List<Span>
   won
 }
 
+// Makes every pixel bare again, without the memory for a second map.
+pub fn Ground.clear(edit self) {
+  for edit row in @rows { row.clear() }
+  @covered_area = 0
+}
+
+// The gaps are skipped, so that clearing a sparse pile takes no longer than laying it did.
+fn Row.clear(edit self) {
+  var start = 0
+  for gap in @gaps {
+    @owners[start..gap.start].fill(none)
+    start = gap.end
+  }
+
+  @owners[start..].fill(none)
+  @gaps = [Gap { start: 0, end: u32(@owners.size) }]
+}
+
 // Returns how many pixels the owner won, and adds their spans to `won`.
 fn Row.slip_under(edit self, span: Span, owner: u32, edit won: List<Span>) -> Int {
   proved require 0 <= span.start < span.end <= @owners.size

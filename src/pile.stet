@@ -371,6 +371,28 @@ pub fn Pile.cover(
   proof ground.full_is_owned(@ground)
 }
 
+// Removes the specks, which are the layers that show fewer than `least` pixels when it's called,
+// and returns how many there were. The other layers keep their order, and are numbered from 0
+// again.
+//
+// A speck's pixel goes to the topmost of those that's over it, or back to bare ground if none is.
+pub fn Pile.sweep(edit self, least: Int) -> ignorable Int {
+  specks = @layers.count(layer => layer.visible_area() < least)
+  if specks == 0 { return 0 }
+
+  // Placing the others afresh mends their fragments and covers wherever a speck lay on them.
+  var staying = replace(edit @layers, [])
+  staying.retain(layer => layer.visible_area() >= least)
+  @ground.clear()
+  for layer in take staying {
+    _ = @place(layer.outline, layer.placement, layer.payload) catch _ {
+      panic("a shape that was placed once was refused the second time")
+    }
+  }
+
+  specks
+}
+
 // Says that every pixel that had an owner in an earlier pile still has it, and that the earlier
 // layers are as they were.
 pub spec fn Pile.extends(self, earlier: Pile<T>) -> Bool {

@@ -4,14 +4,14 @@ import random
 import fallen { Cover, Outcome, Outline, Pile, Placement, Window, Wrap }
 import ./pictures { draw, pixels_of, pixels_where }
 
-const origin = Placement { x: 0.0, y: 0.0 }
+pub const origin = Placement { x: 0.0, y: 0.0 }
 
-fn box(left: Int, top: Int, right: Int, bottom: Int) -> Outline {
+pub fn box(left: Int, top: Int, right: Int, bottom: Int) -> Outline {
   corners = [(left, top), (right, top), (right, bottom), (left, bottom)]
   Outline.polygon(corners.map(((x, y)) => (F64(x), F64(y))))
 }
 
-fn picture(pile: Pile<Text>) -> Text {
+pub fn picture(pile: Pile<Text>) -> Text {
   draw(pile.window(), (x, y) => pile.owner(x, y).map(i => pile.layers[i].payload) else ".")
 }
 
