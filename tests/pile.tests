@@ -113,7 +113,7 @@ fn random_scene(seed: u32, wrap: Wrap) -> Scene {
 
 // The model paints every shape in full, from the bottom up, and returns the one on top of each
 // pixel.
-fn paint(footprints: [List<(Int, Int)>]) -> Map<(Int, Int), Int> {
+pub fn paint(footprints: [List<(Int, Int)>]) -> Map<(Int, Int), Int> {
   var canvas = Map<(Int, Int), Int>()
   for number, footprint in reverse footprints {
     for pixel in footprint { canvas[pixel] = number }
@@ -173,7 +173,11 @@ test "the covers count the pixels of each layer that a painter would paint over"
 }
 
 // The model floods outward from each pixel that's in no piece yet.
-fn connected_pieces(pixels: [(Int, Int)], window: Window, wrap: Wrap) -> List<List<(Int, Int)>> {
+pub fn connected_pieces(
+  pixels: [(Int, Int)],
+  window: Window,
+  wrap: Wrap,
+) -> List<List<(Int, Int)>> {
   var left = Set.of(pixels), pieces = List<List<(Int, Int)>>()
   for first in pixels {
     var piece = List<(Int, Int)>(), waiting: List<(Int, Int)> = [first]

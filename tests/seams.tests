@@ -17,7 +17,7 @@ fn fragment_areas(pile: Pile<Int>) -> List<List<Int>> {
   pile.layers.map(layer => layer.fragments.map(fragment => fragment.area()).sorted())
 }
 
-test "moving every shape by whole pixels only rolls the picture around" (seed: u32) {
+test "moving every shape by whole pixels only rolls the picture, swept or not" (seed: u32) {
   var rng = random.new(seed)
   wrap = each(Wrap.across, Wrap.down, Wrap.both)
   window = Window(rng.between(1, 14), rng.between(1, 10))
@@ -26,7 +26,12 @@ test "moving every shape by whole pixels only rolls the picture around" (seed: u
   shapes = List.filled_by(rng.below(12), _ => random_shape(edit rng, window, wrap))
   moved = shapes.map(shape => Shape { ..shape, x: shape.x + 2 * dx, y: shape.y + 2 * dy })
 
-  (pile, rolled) = (pile_of(shapes, window, wrap), pile_of(moved, window, wrap))
+  var pile = pile_of(shapes, window, wrap), rolled = pile_of(moved, window, wrap)
+  if each(false, true) {
+    least = rng.between(2, 12)
+    expect rolled.sweep(least) == pile.sweep(least)
+  }
+
   for (y, x) in pixels_where(window, (_, _) => true) {
     expect rolled.owner(x + dx, y + dy) == pile.owner(x, y)
   }

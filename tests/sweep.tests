@@ -1,7 +1,11 @@
 // Checks the sweeping out of specks.
 
-import fallen { Cover, Pile, Window, Wrap }
-import ./pile { box, origin, picture }
+import random
+
+import fallen { Cover, Kind, Outline, Pile, Placement, Sizes, Window, Wrap }
+import ./copies { random_shape }
+import ./pictures { pixels_of, pixels_where }
+import ./pile { box, connected_pieces, origin, paint, picture }
 
 // Each box is given by its left, top, right and bottom, and they're named from "a" on.
 fn boxes(sides: [(Int, Int, Int, Int)], wrap: Wrap = :neither) -> Pile<Text> {
@@ -94,4 +98,80 @@ test "a shape that only a speck hid doesn't come back" {
   var pile = boxes([(0, 0, 2, 1), (0, 0, 1, 1)])
   expect pile.sweep(3) == 1
   expect (pile.layers.size, pile.covered_area(), pile.hidden_count) == (0, 0, 1)
+}
+
+fn shapes_of(pile: Pile<Int>) -> List<(Int, Outline, Placement)> {
+  pile.layers.map(layer => (layer.payload, layer.outline, layer.placement))
+}
+
+fn footprints_of(pile: Pile<Int>) -> List<List<(Int, Int)>> {
+  pile.layers.map(layer => {
+    pixels_of(layer.outline.footprint(layer.placement, pile.window(), pile.wrap))
+  })
+}
+
+// Compares all that a pile says of its pixels with what a painter makes of its layers.
+fn expect_as_painted(pile: Pile<Int>) {
+  (window, footprints) = (pile.window(), footprints_of(pile))
+  canvas = paint(footprints)
+  expect pile.owners()
+    == pixels_where(window, (_, _) => true).map(p => canvas.get(p).map(i => u32(i)))
+  expect pile.covered_area() == canvas.size
+  expect pixels_of(pile.uncovered()) == pixels_where(window, (x, y) => not canvas.has((y, x)))
+  for below, layer in pile.layers {
+    shown = footprints[below].filter(pixel => canvas.get(pixel) == below)
+    expect layer.fragments.map(fragment => pixels_of(fragment.spans))
+      == connected_pieces(shown, window, pile.wrap)
+
+    covers = List.filled_by(below, above => {
+      area = footprints[below].count(pixel => canvas.get(pixel) == above)
+      Cover { above: u32(above), below: u32(below), area }
+    })
+
+    expect layer.covered_by == covers.filter(cover => cover.area > 0)
+  }
+}
+
+fn expect_sweep(edit pile: Pile<Int>, least: Int) {
+  before = copy pile
+  canvas = paint(footprints_of(before))
+  staying = List
+    .filled_by(before.layers.size, i => i)
+    .filter(i => canvas.count((_, owner) => owner == i) >= least)
+
+  expect pile.sweep(least) == before.layers.size - staying.size
+  shapes = shapes_of(before)
+  expect shapes_of(pile) == staying.map(i => shapes[i])
+  expect (pile.hidden_count, pile.missed_count) == (before.hidden_count, before.missed_count)
+  for (y, x), owner in canvas {
+    if staying.find(owner) is some(index) { expect pile.owner(x, y) == u32(index) }
+  }
+
+  var again = copy pile
+  expect again.sweep(least) == 0 and again == pile
+}
+
+test "a pile matches a painter's however it's placed on, covered and swept" (seed: u32) {
+  var rng = random.new(seed)
+  wrap = each(Wrap.all)
+  window = Window(rng.between(2, 9), rng.between(2, 7))
+  discs = Kind {
+    outline: Outline.disc(),
+    payload: -1,
+    sizes: Sizes { smallest: 0.5, largest: 2.0 },
+  }
+
+  var pile = Pile<Int>(window, wrap)
+  for number in 0..16 {
+    match rng.below(6) {
+      0 => pile.cover([discs], edit rng, min(1.0, 1.2 * rng.float()))
+      1 | 2 => expect_sweep(edit pile, rng.between(-1, 8))
+      else => {
+        shape = random_shape(edit rng, window, wrap)
+        pile.place(shape.outline(), shape.placement(), number)
+      }
+    }
+
+    expect_as_painted(pile)
+  }
 }
