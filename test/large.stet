@@ -1,4 +1,5 @@
-// Covers windows of a real size, and compares each with what a painter makes of its layers.
+// Covers and sweeps windows of a real size, and compares each with what a painter makes of its
+// layers.
 
 import random
 
@@ -10,7 +11,19 @@ fn check(window: Window, wrap: Wrap = :neither) {
   kinds = [arrow, Outline.disc()].map(outline => Kind { outline, payload: true, sizes })
   var pile = Pile<Bool>(window, wrap), rng = random.new(1)
   pile.cover(kinds, edit rng)
+  check_covered(pile)
 
+  specks = pile.layers.count(layer => layer.visible_area() < 10)
+  if specks == 0 or pile.sweep(10) != specks { panic("a sweep didn't remove just the specks") }
+  if pile.sweep(10) != 0 { panic("a speck is left") }
+  check_painted(pile)
+
+  pile.cover(kinds, edit rng)
+  check_covered(pile)
+}
+
+fn check_painted(pile: Pile<Bool>) {
+  (window, wrap) = (pile.window(), pile.wrap)
   var painted: List<u32?> = List.filled(window.area(), none)
   for index, layer in reverse pile.layers {
     footprint = layer.outline.footprint(layer.placement, window, wrap)
@@ -23,9 +36,12 @@ fn check(window: Window, wrap: Wrap = :neither) {
     if accounted != footprint.sum(span => span.size()) { panic("a layer's areas don't add up") }
   }
 
-  if painted.has(none) { panic("some ground still shows") }
   if painted != pile.owners() { panic("a pixel doesn't belong to its topmost shape") }
+}
 
+fn check_covered(pile: Pile<Bool>) {
+  check_painted(pile)
+  window = pile.window()
   for y in 0..window.height {
     for x in 0..window.width {
       index = pile.owner(x, y) else panic("some ground still shows")
