@@ -1,14 +1,24 @@
 // Sorts the visible spans of a shape into connected pieces.
 
-part proofs/fragments
+part proofs/area, proofs/fragments
 
-import ./pixels { Span, are_in_reading_order, has_pixel }
+import ./pixels { Span, Window, are_in_reading_order, has_pixel }
 import ./tiling { Tiling }
 
 // A piece of a shape whose pixels are joined side to side. Its spans are in reading order.
 pub data Fragment { spans: List<Span> }
 
-pub fn Fragment.area(self) -> Int { @spans.sum(span => span.size()) }
+pub fn Fragment.area(self) -> Int {
+  claim result == span_area(@spans)
+
+  @spans.sum(span => span.size())
+}
+
+spec fn span_area(spans: [Span]) -> Int { spans.sum(span => span.end - span.start) }
+
+pub spec fn total_area(fragments: [Fragment]) -> Int {
+  fragments.sum(fragment => span_area(fragment.spans))
+}
 
 pub spec fn shows(fragments: [Fragment], x: Int, y: Int) -> Bool {
   any fragment in fragments { has_pixel(fragment.spans, x, y) }

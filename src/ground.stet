@@ -113,14 +113,24 @@ pub fn Ground.slip_under(edit self, footprint: [Span], owner: u32) -> List<Span>
 
 // Makes every pixel bare again, without the memory for a second map.
 pub fn Ground.clear(edit self) {
+  claim @window == old @window
+  claim every x: Int, y: Int { @owner(x, y) is none }
+
   for edit row in @rows { row.clear() }
   @covered_area = 0
 }
 
 // The gaps are skipped, so that clearing a sparse pile takes no longer than laying it did.
 fn Row.clear(edit self) {
+  proved require @owners.size > 0
+  claim @owners.size == old @owners.size and every owner in @owners { owner is none }
+
   var start = 0
-  for gap in @gaps {
+  for i, gap in @gaps {
+    invariant start == if i == 0 { 0 } else { Int(@gaps[i - 1].end) }
+    invariant @owners.size == old @owners.size
+    invariant every x, owner in @owners { (owner is none) == (x < start or is_in_gap(@gaps, x)) }
+
     @owners[start..gap.start].fill(none)
     start = gap.end
   }

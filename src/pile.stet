@@ -1,9 +1,11 @@
 // A heap of shapes that grows downward.
 
+part proofs/pile
+
 import random { Rng }
 
 import ./covers { Cover, are_topmost_first, area_owned, is_seen_in, names }
-import ./fragments { Fragment, are_apart, are_connected, shows }
+import ./fragments { Fragment, are_apart, are_connected, shows, total_area }
 import ./geometry { Placement, Point }
 import ./ground { Ground }
 import ./outline { Outline }
@@ -23,7 +25,11 @@ pub data Layer<T: Owned> {
   covered_by: List<Cover>,
 }
 
-pub fn Layer.visible_area(self) -> Int { @fragments.sum(fragment => fragment.area()) }
+pub fn Layer.visible_area(self) -> Int {
+  claim result == total_area(@fragments)
+
+  @fragments.sum(fragment => fragment.area())
+}
 
 // This leaves aside any copies, which `is_over_in` allows for.
 pub spec fn Layer.is_over(self, x: Int, y: Int) -> Bool { @outline.is_over(@placement, x, y) }
@@ -377,20 +383,104 @@ pub fn Pile.cover(
 //
 // A speck's pixel goes to the topmost of those that's over it, or back to bare ground if none is.
 pub fn Pile.sweep(edit self, least: Int) -> ignorable Int {
+  spec others = (old @layers).filter(layer => total_area(layer.fragments) >= least)
+  claim @layers.size == others.size and result == old @layers.size - others.size
+  claim every index, layer in others { @layers[index].grew_from(layer) }
+  claim @window() == (old self).window() and @wrap == old @wrap
+  claim @hidden_count == old @hidden_count and @missed_count == old @missed_count
+  claim if least <= 1 { result == 0 }
+  claim if result == 0 { identical(self, old self) }
+
+  // No speck is left, so the same sweep again removes nothing.
+  claim every layer in @layers { total_area(layer.fragments) >= least }
+
+  prove every layer in @layers { total_area(layer.fragments) >= 1 } by {
+    fragments.some_area(layer.fragments)
+  }
+
   specks = @layers.count(layer => layer.visible_area() < least)
   if specks == 0 { return 0 }
 
   // Placing the others afresh mends their fragments and covers wherever a speck lay on them.
+  spec tiling = @tiling()
+  prove are_stacked(@layers, tiling)
   var staying = replace(edit @layers, [])
   staying.retain(layer => layer.visible_area() >= least)
+  prove identical(staying, others)
+  prove are_stacked(others, tiling)
   @ground.clear()
-  for layer in take staying {
-    _ = @place(layer.outline, layer.placement, layer.payload) catch _ {
-      panic("a shape that was placed once was refused the second time")
+  @restack(staying)
+  proof still_show_enough(others, @layers, least)
+  specks
+}
+
+// Fills an empty pile with layers from an earlier one, each of which shows at least what it did.
+fn Pile.restack(edit self, take layers: List<Layer<T>>) {
+  proved require @layers.is_empty() and are_stacked(layers, @tiling())
+  claim @layers.size == (old layers).size and @tiling() == (old self).tiling()
+  claim @hidden_count == old @hidden_count and @missed_count == old @missed_count
+  claim every index, layer in old layers { @layers[index].grew_from(layer) }
+
+  for done, layer in take layers {
+    invariant @layers.size == done and @tiling() == (old self).tiling()
+    invariant @hidden_count == old @hidden_count and @missed_count == old @missed_count
+    invariant every index in 0..done { @layers[index].grew_from((old layers)[index]) }
+
+    // No higher layer is over the pixels that this one showed, so they're still bare.
+    prove every x: Int, y: Int {
+      if shows(layer.fragments, x, y) { @ground.owner(x, y) is none }
+    } by {
+      if @ground.owner(x, y) is some(owner) {
+        prove @layers[owner].is_over_in(@tiling(), x, y)
+        prove @layers[owner].grew_from((old layers)[owner])
+        prove (old layers)[owner].is_over_in(@tiling(), x, y)
+      }
     }
+
+    @place_again(layer)
+  }
+}
+
+fn Pile.place_again(edit self, layer: Layer<T>) {
+  proved require layer.is_sound(@tiling())
+  proved require every x: Int, y: Int {
+    not shows(layer.fragments, x, y) or @ground.owner(x, y) is none
   }
 
-  specks
+  claim @extends(old self) and @layers.size == old @layers.size + 1
+  claim @hidden_count == old @hidden_count and @missed_count == old @missed_count
+  claim @layers[old @layers.size].grew_from(layer)
+
+  spec tiling = @tiling()
+  outcome = @place(layer.outline, layer.placement, layer.payload) catch _ {
+    panic("a shape that was placed once was refused the second time")
+  }
+
+  prove every x: Int, y: Int {
+    if shows(layer.fragments, x, y) { outcome is :kept(index) and @ground.owner(x, y) == index }
+  } by {
+    prove tiling.window.has(x, y) and tiling.pixel(x, y) == (x, y)
+    prove (old self).owner(x, y) is none
+    prove has_pixel(layer.outline.footprint(layer.placement, @window(), @wrap), x, y)
+    prove outcome is :kept(index) and @owner(x, y) == index
+  }
+
+  prove outcome is :kept(_)
+  spec added = @layers[old @layers.size]
+  prove every x: Int, y: Int {
+    not shows(layer.fragments, x, y) or shows(added.fragments, x, y)
+  }
+
+  proof fragments.area_grows(layer.fragments, added.fragments, tiling)
+}
+
+// Says that a layer is the same shape as an earlier one, and shows every pixel that it did.
+spec fn Layer.grew_from(self, earlier: Layer<T>) -> Bool {
+  identical((@outline, @placement, @payload), (earlier.outline, earlier.placement, earlier.payload))
+    and total_area(@fragments) >= total_area(earlier.fragments)
+    and every x: Int, y: Int {
+      not shows(earlier.fragments, x, y) or shows(@fragments, x, y)
+    }
 }
 
 // Says that every pixel that had an owner in an earlier pile still has it, and that the earlier
@@ -423,6 +513,26 @@ pub proof fn owners_repeat(pile: Pile<Int>, x: Int, y: Int, other_x: Int, other_
   claim if pile.wrap is :neither | :across and not (0 <= y < window.height) {
     pile.owner(x, y) is none
   }
+}
+
+// A layer's visible area, by which a sweep judges it, is the number of pixels that it owns.
+pub proof fn area_is_pixels_owned(pile: Pile<Int>, index: u32) {
+  require index < pile.layers.size
+  claim pile.layers[index].visible_area()
+    == pile.window().count((x, y) => pile.ground.owner(x, y) == index)
+
+  spec pieces = pile.layers[index].fragments
+  fragments.area_counts_pixels(pieces, pile.tiling())
+  fragments.count_grows(
+    pile.window(),
+    (x, y) => shows(pieces, x, y),
+    (x, y) => pile.ground.owner(x, y) == index,
+  )
+  fragments.count_grows(
+    pile.window(),
+    (x, y) => pile.ground.owner(x, y) == index,
+    (x, y) => shows(pieces, x, y),
+  )
 }
 
 proof fn seen_in_footprint<T: Owned>(

@@ -20,6 +20,10 @@ pub fn Window.area(self) -> Int { @width * @height }
 
 pub spec fn Window.has(self, x: Int, y: Int) -> Bool { 0 <= x < @width and 0 <= y < @height }
 
+pub spec fn Window.count(self, is_counted: fn(Int, Int) -> Bool) -> Int {
+  range_list(0, @height).sum(y => range_list(0, @width).count(x => is_counted(x, y)))
+}
+
 // Says whether a span has some pixels, all of which are in the window.
 internal fn Window.holds(self, span: Span) -> Bool {
   0 <= span.y < @height and 0 <= span.start < span.end <= @width
