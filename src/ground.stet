@@ -126,11 +126,7 @@ fn Row.clear(edit self) {
   claim @owners.size == old @owners.size and every owner in @owners { owner is none }
 
   var start = 0
-  for i, gap in @gaps {
-    invariant start == if i == 0 { 0 } else { Int(@gaps[i - 1].end) }
-    invariant @owners.size == old @owners.size
-    invariant every x, owner in @owners { (owner is none) == (x < start or is_in_gap(@gaps, x)) }
-
+  for gap in @gaps {
     @owners[start..gap.start].fill(none)
     start = gap.end
   }

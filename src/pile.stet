@@ -394,9 +394,7 @@ pub fn Pile.sweep(edit self, least: Int) -> ignorable Int {
   // No speck is left, so the same sweep again removes nothing.
   claim every layer in @layers { total_area(layer.fragments) >= least }
 
-  prove every layer in @layers { total_area(layer.fragments) >= 1 } by {
-    fragments.some_area(layer.fragments)
-  }
+  prove every layer in @layers { total_area(layer.fragments) >= 1 }
 
   specks = @layers.count(layer => layer.visible_area() < least)
   if specks == 0 { return 0 }
@@ -410,7 +408,6 @@ pub fn Pile.sweep(edit self, least: Int) -> ignorable Int {
   prove are_stacked(others, tiling)
   @ground.clear()
   @restack(staying)
-  proof still_show_enough(others, @layers, least)
   specks
 }
 
@@ -423,7 +420,6 @@ fn Pile.restack(edit self, take layers: List<Layer<T>>) {
 
   for done, layer in take layers {
     invariant @layers.size == done and @tiling() == (old self).tiling()
-    invariant @hidden_count == old @hidden_count and @missed_count == old @missed_count
     invariant every index in 0..done { @layers[index].grew_from((old layers)[index]) }
 
     // No higher layer is over the pixels that this one showed, so they're still bare.
@@ -431,7 +427,6 @@ fn Pile.restack(edit self, take layers: List<Layer<T>>) {
       if shows(layer.fragments, x, y) { @ground.owner(x, y) is none }
     } by {
       if @ground.owner(x, y) is some(owner) {
-        prove @layers[owner].is_over_in(@tiling(), x, y)
         prove @layers[owner].grew_from((old layers)[owner])
         prove (old layers)[owner].is_over_in(@tiling(), x, y)
       }
@@ -441,6 +436,7 @@ fn Pile.restack(edit self, take layers: List<Layer<T>>) {
   }
 }
 
+// Slips a layer from an earlier pile beneath this one, in which the pixels that it showed are bare.
 fn Pile.place_again(edit self, layer: Layer<T>) {
   proved require layer.is_sound(@tiling())
   proved require every x: Int, y: Int {
@@ -459,13 +455,9 @@ fn Pile.place_again(edit self, layer: Layer<T>) {
   prove every x: Int, y: Int {
     if shows(layer.fragments, x, y) { outcome is :kept(index) and @ground.owner(x, y) == index }
   } by {
-    prove tiling.window.has(x, y) and tiling.pixel(x, y) == (x, y)
-    prove (old self).owner(x, y) is none
     prove has_pixel(layer.outline.footprint(layer.placement, @window(), @wrap), x, y)
-    prove outcome is :kept(index) and @owner(x, y) == index
   }
 
-  prove outcome is :kept(_)
   spec added = @layers[old @layers.size]
   prove every x: Int, y: Int {
     not shows(layer.fragments, x, y) or shows(added.fragments, x, y)
@@ -523,6 +515,8 @@ pub proof fn area_is_pixels_owned(pile: Pile<Int>, index: u32) {
 
   spec pieces = pile.layers[index].fragments
   fragments.area_counts_pixels(pieces, pile.tiling())
+
+  // It shows just the pixels that it owns, so neither count is more than the other.
   fragments.count_grows(
     pile.window(),
     (x, y) => shows(pieces, x, y),

@@ -9,19 +9,16 @@ pub spec fn are_tidy(fragments: [Fragment], tiling: Tiling) -> Bool {
     and every x: Int, y: Int { not shows(fragments, x, y) or tiling.window.has(x, y) }
 }
 
-pub proof fn some_area(fragments: [Fragment]) {
-  require every fragment in fragments { are_in_reading_order(fragment.spans) }
-  require any x: Int, y: Int { shows(fragments, x, y) }
-  claim total_area(fragments) >= 1
-}
-
 pub proof fn area_grows(before: [Fragment], after: [Fragment], tiling: Tiling) {
   require are_tidy(before, tiling), are_tidy(after, tiling)
   require every x: Int, y: Int { not shows(before, x, y) or shows(after, x, y) }
   claim total_area(before) <= total_area(after)
 
+  // Each area is a count of the window's pixels.
   area_counts_pixels(before, tiling)
   area_counts_pixels(after, tiling)
+
+  // The second count has every pixel of the first.
   count_grows(tiling.window, (x, y) => shows(before, x, y), (x, y) => shows(after, x, y))
 }
 
@@ -92,12 +89,6 @@ proof fn counts_add(
       range_list(0, width).count(x => either(x, y))
         == range_list(0, width).count(x => one(x, y)) + range_list(0, width).count(x => other(x, y))
     }
-  }
-
-  prove every height in 0..=window.height {
-    range_list(0, height).sum(y => range_list(0, window.width).count(x => either(x, y)))
-      == range_list(0, height).sum(y => range_list(0, window.width).count(x => one(x, y)))
-        + range_list(0, height).sum(y => range_list(0, window.width).count(x => other(x, y)))
   }
 }
 

@@ -21,9 +21,3 @@ spec fn Layer.is_clear_of(self, lower: Layer<T>, tiling: Tiling) -> Bool {
     not (shows(lower.fragments, x, y) and @is_over_in(tiling, x, y))
   }
 }
-
-proof fn still_show_enough<T: Owned>(before: [Layer<T>], after: [Layer<T>], least: Int) {
-  require after.size == before.size, every index, layer in before { after[index].grew_from(layer) }
-  require every layer in before { total_area(layer.fragments) >= least }
-  claim every layer in after { total_area(layer.fragments) >= least }
-}
