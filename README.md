@@ -4,8 +4,9 @@ A Stet package that drops random shapes until a window is covered, and says exac
 each remain visible. It's for leaf litter, terrazzo, and test scenes for vision software (the "dead
 leaves" model).
 
-Each new shape is slipped *beneath* those already there, so a pixel's first owner is its last. You get
-a map of owners, each shape's visible fragments, and a record of which shapes cover which.
+Each new shape is slipped *beneath* those already there, so a pixel's first owner is its last, unless you
+sweep that shape out. You get a map of owners, each shape's visible fragments, and a record of which
+shapes cover which.
 
 Add it with `stet add PATH-TO-THIS-FOLDER shapes/fallen`, and then:
 
@@ -82,6 +83,35 @@ The demo draws any of its scenes that way, with `tmp/demo leaves tmp/tile.bmp --
 - **It's still one shape,** with one layer and its placement as given. A piece that crosses an edge is one
   fragment, whose spans stay inside the window.
 
+## Sweeping out the specks
+A finished pile has many layers that show only a few pixels. `pile.sweep(least)` removes those that show
+fewer than `least`, in all their fragments together, and returns how many it removed:
+
+```stet
+import random
+import shapes/fallen { Kind, Outline, Pile, Sizes, Window }
+
+fn main() {
+  sizes = Sizes { smallest: 4.0, largest: 200.0, falloff: 3.0 }
+  var pile = Pile<Text>(Window(1200, 800)), rng = random.new(1)
+  pile.cover([Kind<Text> { outline: Outline.disc(), payload: "disc", sizes }], edit rng)
+
+  specks = pile.sweep(10)
+  Console.print("{specks} layers went, and {pile.layers.size} show 10 pixels or more")
+  Console.print("{pile.window().area() - pile.covered_area()} pixels are bare")
+}
+```
+
+- **A speck's pixels go back to bare ground, unless a layer that stays is under them.** Then the topmost
+  such layer shows there, as if the speck had never fallen. Hidden shapes were discarded, and don't come
+  back.
+- **The other layers are numbered from 0 again,** in the same order, so an index from before the sweep is
+  out of date. None loses a pixel, but its fragments may grow or join, and its covers change to match.
+- **Specks are judged when the call begins.** One that shows exactly `least` pixels stays, and a `least` of
+  1 or less removes nothing. `hidden_count` and `missed_count` don't change.
+- **You can cover, place and sweep again,** in any window. Filling the small holes that a sweep leaves
+  tends to make new specks, so sweep last.
+
 ## What you supply
 | | |
 |-|-|
@@ -124,6 +154,9 @@ that size take as long. A window of 16,384 by 16,384 took 21 seconds and 2.2 GB,
 500. Rows of millions of pixels are slow: with discs of radius 1 to 3, one row of 16 million took 3 minutes,
 and 4000 by 4000 took 6 seconds.
 
+A sweep places the layers that stay again, on the same map. At 3840 by 2160, that took about half as long as
+covering all of the window with small shapes, and about as long as covering it when few shapes were hidden.
+
 `pile.to_outline` is quick at a pixel that the layer owns. Elsewhere, or if the shape reaches about half
 across its tile or more, it may go through all the outline's corners.
 
@@ -136,6 +169,7 @@ types used in this folder.
 - Every layer shows. Its fragments have exactly the pixels that it owns, each fragment is joined side to
   side, and no two of them touch or overlap. Pixels that face each other over a wrapping edge count as
   side to side.
+- A layer's `visible_area()` is the number of pixels that it owns.
 - A layer's covers name exactly the other layers that are seen over it, once each, topmost first.
 - `owners()`, `uncovered()` and `covered_area()` agree with `owner(x, y)` at every pixel of the window.
 - Owners repeat beyond a wrapping edge, and there are none beyond any other.
@@ -161,6 +195,13 @@ types used in this folder.
   those are within a million radians of 0. In a direction that wraps, its center is within the window, give
   or take 10^-5 of a pixel.
 
+**Of `sweep`:**
+- It removes exactly the layers that showed fewer than `least` pixels, and returns their number. If there
+  are none, as when `least` is 1 or less, it changes nothing.
+- The others keep their order, payloads, outlines and placements, and every pixel that they showed. The
+  window, its wrap and the counts of hidden and missed shapes stay as they are.
+- Afterward no layer shows fewer than `least` pixels, so the same sweep again removes nothing.
+
 **Of outlines:**
 - An outline keeps every corner of every ring, and its `reach` is the distance to the farthest of them.
   A disc's is 1.
@@ -178,7 +219,8 @@ holds it. They take all those as the meaning of "over", rounding included.
 - That those formulas are true to geometry. They're compared with exact arithmetic, on ties and to a
   thousandth of a pixel at sizes up to the limit, and with trigonometry for turned shapes and `to_outline`.
   Tiles are compared with a model that tries each copy in exact arithmetic, with centers up to 2^51 away.
-- That moving every shape by whole pixels only rolls a tile around, and the demo's veins and shadows with it.
+- That moving every shape by whole pixels only rolls a tile around, swept or not, and the demo's veins and
+  shadows with it.
 - That shapes fall evenly up to the corners, wrapping or not, with the weights, sizes and angles asked for.
   The chances are compared with integration, and the drops with a model that uses a wide floor, by statistics.
 - The defaults, and that the same seed gives the same pile, as it did before windows could wrap.
@@ -187,9 +229,9 @@ holds it. They take all those as the meaning of "over", rounding included.
 - Which outlines are refused. They're compared with an exact rule on small grids, and with known areas near
   the limit. One with no area can still be accepted if it's traced twice with different corners, and is
   built to cross itself at the very height where its sides are paired up.
-- The order of a layer's fragments, the list from `covers()`, the sums in `visible_area()` and `area()`, and
-  the share that `coverage()` gives. Whole piles are also compared with a painter who works from the bottom
-  up, to 3840 by 2160.
+- The order of a layer's fragments, the list from `covers()`, each cover's `area` after a sweep, and the
+  share that `coverage()` gives. Whole piles, swept or not, are also compared with a painter who works from
+  the bottom up, to 3840 by 2160.
 
 At run time, each footprint is also checked to lie within the window before it's laid, and indexes and sums
 that aren't proved safe are checked. A failed check panics.

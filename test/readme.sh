@@ -10,7 +10,7 @@ stet new app tool empty >/dev/null
 cd app
 stet add "$package" shapes/fallen >/dev/null
 
-for number in 1 2; do
+for number in 1 2 3; do
   awk -v wanted="$number" '/^```/ { inside = /stet/ && ++seen == wanted; next } inside' \
     "$package/README.md" >src/main.stet
   stet run src/main.stet >"../printed$number"
@@ -22,3 +22,6 @@ head -n 14 printed2 | cut -c 1-32 >tile
 paste -d '\0' tile tile >row
 cat row row | cmp - printed2
 for mark in o '#' .; do grep -qF "$mark" tile; done
+
+# The third sweeps a chart.
+printf '%s\n' '531 layers went, and 3790 show 10 pixels or more' '270 pixels are bare' | cmp - printed3
