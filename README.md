@@ -161,39 +161,45 @@ covering all of the window with small shapes, and about as long as covering it w
 across its tile or more, it may go through all the outline's corners.
 
 ## What's proved
-These hold for every call that returns, so they don't rule out a panic. They're checked for the payload
-types used in this folder.
+These hold for every call that returns, so they don't rule out a panic. They were proved with the payload
+types that this package's own code uses.
+
+A shape is "over" a pixel if the package's floating-point formulas put the pixel's center inside it, or
+inside a copy of it in a tile. The proofs take those formulas as given, rounding included. That they match
+true geometry is only tested.
 
 **Of every pile,** however it was made and whether or not it wraps:
 - A pixel belongs to the topmost layer that's over it, and to nobody if there's none.
-- Every layer shows. Its fragments have exactly the pixels that it owns, each fragment is joined side to
-  side, and no two of them touch or overlap. Pixels that face each other over a wrapping edge count as
-  side to side.
+- Every layer owns at least one pixel, and its fragments have exactly the pixels that it owns.
+- Each fragment is one piece, joined side to side, including over a wrapping edge. Two fragments of a layer
+  never overlap or share a side, though they may touch at a corner.
 - A layer's `visible_area()` is the number of pixels that it owns.
 - A layer's covers name exactly the other layers that are seen over it, once each, topmost first.
 - `owners()`, `uncovered()` and `covered_area()` agree with `owner(x, y)` at every pixel of the window.
 - Owners repeat beyond a wrapping edge, and there are none beyond any other.
 - `pile.to_outline` has an answer exactly where the layer is over the pixel, so always for its owner. It
-  comes from the highest copy that's over the pixel, and of those the leftmost.
+  uses the highest copy that's over the pixel, and of those the leftmost. That the point it gives is the
+  right one on that copy is only tested.
 
 **Of `place`:**
-- It refuses just the placements that aren't finite, have no size or reach too far (past 10^12 pixels, or a
-  tile's limit), and a refusal changes nothing.
-- The shape gets exactly the pixels of its footprint that had no owner. Each cover's `area` is the number
-  of the footprint's pixels that its `above` owns.
+- It refuses just the placements that aren't finite, have a size of 0 or less, or reach too far (past 10^12
+  pixels, or a tile's limit). A refusal changes nothing.
+- The shape gets exactly the bare pixels that it's over.
+- Each of its covers has the right `area`: the number of the shape's pixels where the layer `above` is seen.
 - The shape is kept, with its payload, outline and placement, exactly if it gets a pixel. Otherwise it's
-  counted once, as missed if its footprint is empty and as hidden if it isn't.
+  counted once: as missed if it's over no pixel, or else as hidden.
 - Neither `place` nor `cover` ever changes a pixel's owner, or a layer that's already there.
 
 **Of `cover`:**
-- No shape falls once `coverage()` has reached the goal, and it has when `cover` succeeds. With the default
-  goal, every pixel then has an owner.
-- At most `max_drops` shapes fall, and it's `out_of_drops` only if that many did and weren't enough.
+- If it succeeds, `coverage()` has reached the goal, and no shape falls after that. With a goal of 1, every
+  pixel then has an owner. For a lower goal, it's only tested that `coverage()` gives the right share.
+- At most `max_drops` shapes fall. It fails with `out_of_drops` only if that many fell and weren't enough.
 - Each shape that falls adds one to the total of the layers, `hidden_count` and `missed_count`.
-- Each shape is placed just as it was drawn, with the outline and payload of a kind whose weight is above
-  0. Its size isn't outside that kind's sizes, and its angle is within 10^-9 of that kind's angles, if
-  those are within a million radians of 0. In a direction that wraps, its center is within the window, give
-  or take 10^-5 of a pixel.
+- Each shape that's chosen at random is placed unchanged. It has the outline and payload of a kind whose
+  weight is above 0.
+- Its size and angle are in that kind's ranges. For the angle, that's to 10^-9 radians, and is proved only
+  for ranges within a million radians of 0.
+- In a direction that wraps, its center is within the window, to 10^-5 of a pixel.
 
 **Of `sweep`:**
 - It removes exactly the layers that showed fewer than `least` pixels, and returns their number. If there
@@ -205,30 +211,28 @@ types used in this folder.
 **Of outlines:**
 - An outline keeps every corner of every ring, and its `reach` is the distance to the farthest of them.
   A disc's is 1.
-- A footprint has exactly the window's pixels that the shape is over, in reading order. For a polygon, that
-  means that an odd number of sides, from all its rings, cross the pixel's row at or left of its center. For
-  a disc, it means that the center is on that row's chord.
-- In a tile, a footprint is the pixels of the copy that's centered in the window, folded in from the
-  tiles around it, once each.
-
-The proofs stop at the float formulas for where a corner lands, where a side crosses a row and how long a
-chord is. In a tile, they also stop at those for which copy is centered in the window, and for the box that
-holds it. They take all those as the meaning of "over", rounding included.
+- A footprint has exactly the window's pixels that the shape is over, once each, row by row from the top
+  left. Polygons follow the even-odd rule, counting all their rings.
+- In a tile, the pixels found past a wrapping edge come back in at the opposite one. That it looks far enough
+  past the edge to find them all is only tested.
 
 ## What's only tested
-- That those formulas are true to geometry. They're compared with exact arithmetic, on ties and to a
-  thousandth of a pixel at sizes up to the limit, and with trigonometry for turned shapes and `to_outline`.
-  Tiles are compared with a model that tries each copy in exact arithmetic, with centers up to 2^51 away.
+- That the formulas behind "over" are true to geometry. They say where a corner lands, where a side crosses
+  a row and how wide a disc is in each row. In a tile, they also say which copy is centered in the window,
+  and how far it extends. They're compared with exact arithmetic, on ties and to a thousandth of a pixel at
+  sizes up to the limit, and with trigonometry for turned shapes and `to_outline`. Tiles are compared with a
+  model that tries each copy in exact arithmetic, with centers up to 2^51 away.
 - That moving every shape by whole pixels only rolls a tile around, swept or not, and the demo's veins and
   shadows with it.
-- That shapes fall evenly up to the corners, wrapping or not, with the weights, sizes and angles asked for.
-  The chances are compared with integration, and the drops with a model that uses a wide floor, by statistics.
+- That shapes reach in from outside the window, and fall evenly up to its corners, wrapping or not, with the
+  weights, sizes and angles asked for. The chances are compared with integration, and the drops with a model
+  that uses a wide floor, by statistics.
 - The defaults, and that the same seed gives the same pile, as it did before windows could wrap.
 - That `cover` accepts good input and finishes, which depends on chance, and that it refuses bad input, such
   as a kind that's too large for a tile, without changing anything.
 - Which outlines are refused. They're compared with an exact rule on small grids, and with known areas near
-  the limit. One with no area can still be accepted if it's traced twice with different corners, and is
-  built to cross itself at the very height where its sides are paired up.
+  the limit. An outline with no area can still get through, if it's traced twice with different corners and
+  is built to cross itself at the very height where the check measures it.
 - The order of a layer's fragments, the list from `covers()`, each cover's `area` after a sweep, and the
   share that `coverage()` gives. Whole piles, swept or not, are also compared with a painter who works from
   the bottom up, to 3840 by 2160.
