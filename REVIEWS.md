@@ -44,3 +44,47 @@ The "leaf" below has n corners, at (cos a, 0.45 sin a (1 + 0.1 sin 9a)) for even
    to cover with discs of radius 1 to 3. A bow tie that's traced twice, and built to cross at the height
    where sides are paired, was accepted in 178 of 300 tries, and a million drops of one covered nothing.
    A window 1 pixel wide takes about 79 bytes a pixel, against the "at least 5" that's given.
+
+## 2027-01-09, a second review, at add119f
+**No bug found.** I looked where the review above didn't. Its six points still stand, since no code has changed.
+
+### What I tried
+The package was called from a separate project.
+- **A known answer for whole piles.** The dead leaves model has a formula for the chance that two pixels
+  share an owner. I compared 46 such chances, with 40,000 seeds each, at corners and over wrapping edges,
+  with off-center bars, falloffs from -9 to 12 and rare giants. The worst was 2.1 standard errors out.
+- **The same scene, said another way.** 2000 piles, in all four wraps and a third of them swept, kept their
+  owners when tripled in size, given a quarter turn, cropped (if not wrapping), or drawn with reversed and
+  closed rings. So they did when each layer's spans were placed as an outline. Units from 1e-200 to 1e200,
+  scaled weights and added kinds of weight 0 didn't change what a seed gave.
+- **Other builds and threads.** A seed gave the same pile, to the last bit of each placement, in optimized,
+  development and JavaScript builds. 64 copies of a pile, swept and covered on several cores, matched the
+  same work done in turn, and left the original alone. A caller's writes to a pile's fields don't compile.
+- **Time and memory at 3840 by 2160,** with needles, hoops, nested shapes, 10,000 kinds and a layer for each
+  pixel. No sweep took longer than its covering.
+- **The demo.** 18 pictures were byte for byte as before the sweep ticket. I also gave it bad seeds, a missing
+  folder, a link, a pipe, a full disk and four runs on one file, and looked at a rolled tile for a seam.
+
+### For the owner to decide
+1. **The largest size that README.md seems to allow in a tile is sometimes refused.** Take the square with
+   corners (±1, ±1), in a 112 by 112 window that wraps both ways, with `largest: 112.0 / square.reach`.
+   `cover` fails with `bad_sizes`, because multiplying by the reach again rounds to just over 112. That
+   happened at 86 of the widths from 1 to 1200, and for 5% of random outlines. It keeps the letter of the
+   rule, but a program that works out its limit that way will fail only now and then.
+2. **Small shapes take over ten times the memory that README.md's figures suggest.** It gives "at least 5
+   bytes" a pixel, and an example that comes to 8. Covering 3840 by 2160 with discs of radius 1 to 3, and
+   sweeping it, peaked at 513 MB, or over 60 bytes a pixel. Needles 1000 to 3000 pixels long took 473 MB.
+   At that rate, its 16,384 by 16,384 window would need about 16 GB, and not 2.2.
+3. **`max_drops` isn't enough for outlines that come from outside,** though it's all that README.md advises.
+   Making the outline can itself take minutes. Take a star whose n corners are at even angles, and at radius
+   1 and 0.5 in turn, and give that ring twice to `Outline.of_rings`. It's rightly refused, but after 3 s
+   with 20,000 corners, 32 s with 60,000 and 442 s with 200,000. Given once, 60,000 take 5 ms. I don't
+   count it as a bug, since hardly anyone but an attacker would have such an outline.
+4. **Placing many large shapes that each show a sliver is slow.** In 3840 by 2160, discs of radius 1, 2, …
+   2200, all centered in the window, took 28 s to place, and as long to sweep of one speck. 3840 sheets that
+   each showed one more column took 64 s. A contour map is like that, but no random pile that I tried was.
+5. **An outline left in a map's coordinates is accepted, and then `cover` seems to hang.** With a square of
+   side 40 at (500000, 4650000) and sizes 1 to 2, all but 6 of 100 million drops missed a 3840 by 2160
+   window, in 20 s. README.md warns of it, but without `max_drops` nothing tells the caller what's wrong.
+6. **Dropping one shape a call, as an animation might, is slow with many kinds.** With 10,000 kinds, 10,000
+   calls with `max_drops: 1` took 20 s. One call dropped 850,000 of the same shapes in 0.5 s.
