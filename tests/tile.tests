@@ -89,6 +89,16 @@ test "a pixel's place on the bar comes from the leftmost copy that's over it" {
   expect pile.to_outline(1, each(7, -1), 2) == Point { x: 3.5, y: -0.5 }
 }
 
+test "a pixel's place on a slanted bar comes from the highest copy that's over it" {
+  bar = Outline.polygon([(-5.0, -5.0), (-3.0, -5.0), (5.0, 5.0), (3.0, 5.0)])
+  var pile = Pile<Text>(Window(8, 8), :both)
+  pile.place(bar, Placement { x: 4.0, y: 4.0 }, "a")
+  expect pile.to_outline(0, 0, 0) == Point { x: 4.5, y: 4.5 }
+  expect pile.to_outline(0, 1, 0) == Point { x: -2.5, y: -3.5 }
+  expect pile.to_outline(0, 7, 0) == Point { x: 3.5, y: 4.5 }
+  expect pile.owner(4, 0) is none and pile.to_outline(0, 4, 0) is none
+}
+
 test "an outline that's drawn off center comes in over the other edge, if it's within reach" {
   outline = Outline.polygon(ring(5.0, -1.0, 7.0, 1.0))
   var pile = Pile<Text>(window, :across), tile = Pile<Text>(window, :both)
