@@ -2,6 +2,7 @@
 
 part proofs/pile
 
+import cost
 import random { Rng }
 
 import ./covers { Cover, are_topmost_first, area_owned, is_seen_in, names }
@@ -143,6 +144,10 @@ pub fn Pile.to_outline(self, index: Int, x: Int, y: Int) -> Point? {
         and identical(point, @tiling().home(shape.placement).to_outline(column, row))
     }
   }
+
+  // An owner's answer takes a bounded amount of work, whatever its size and however many corners
+  // it has.
+  claim if @owner(x, y) is some(owner) and owner == index { cost.steps() <= 2000 }
 
   layer = @layers[index]
   tiling = @tiling()

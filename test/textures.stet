@@ -3,7 +3,7 @@
 import math { tau }
 import random
 
-import fallen { Kind, Outline, Pile, Sizes, Window }
+import fallen { Kind, Outline, Pile, Sizes, Window, Wrap }
 
 // It takes a small part of this. Going through the corners for each pixel takes minutes.
 const time_limit = 15s
@@ -39,7 +39,21 @@ fn check_leaves(side: Int, sizes: Sizes, layers: Int) {
   check_texture(pile)
 }
 
+// Every leaf is within a tenth of the tile's limit.
+fn check_largest(window: Window, wrap: Wrap) {
+  sizes = Sizes { smallest: 900.0, largest: 1000.0 }
+  var pile = Pile<Bool>(window, wrap), rng = random.new(1)
+  pile.cover([Kind { outline: leaf(20_000), payload: true, sizes }], edit rng)
+  check_texture(pile)
+
+  if pile.sweep(20_000) == 0 { panic("nothing was swept out") }
+  check_texture(pile)
+}
+
 fn main() {
   check_leaves(4096, Sizes { smallest: 1200.0, largest: 2400.0 }, layers: 14)
   check_leaves(1024, Sizes { smallest: 750.0, largest: 1000.0 }, layers: 4)
+  check_largest(Window(1000, 3000), :across)
+  check_largest(Window(3000, 1000), :down)
+  check_largest(Window(3000, 1000), :both)
 }

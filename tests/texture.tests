@@ -9,9 +9,10 @@ test "a pixel's place comes from the highest and then leftmost copy that's over 
   var rng = random.new(seed)
   wrap = each(Wrap.all)
   window = Window(rng.between(1, 7), rng.between(1, 6))
-  shapes = List.filled_by(3, _ => random_shape(edit rng, window, wrap))
+  shapes = List.filled_by(5, _ => random_shape(edit rng, window, wrap))
   var pile = Pile<Int>(window, wrap)
   for number, shape in shapes { pile.place(shape.outline(), shape.placement(), number) }
+  if each(false, true) { pile.sweep(rng.between(2, 9)) }
 
   for index, layer in pile.layers {
     for y in -2..window.height + 2 {
