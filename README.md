@@ -157,8 +157,9 @@ and 4000 by 4000 took 6 seconds.
 A sweep places the layers that stay again, on the same map. At 3840 by 2160, that took about half as long as
 covering all of the window with small shapes, and about as long as covering it when few shapes were hidden.
 
-`pile.to_outline` is quick at a pixel that the layer owns. Elsewhere, or if the shape reaches about half
-across its tile or more, it may go through all the outline's corners.
+`pile.to_outline` is quick at a pixel that the layer owns, whatever its size or its number of corners. All
+of a 4096 by 4096 tile took 0.7 to 1 second, with leaves of 2000 corners at sizes from 1200 up to the tile's
+limit. At any other pixel, it may go through all the outline's corners.
 
 ## What's proved
 These hold for every call that returns, so they don't rule out a panic. They were proved with the payload
@@ -180,6 +181,8 @@ true geometry is only tested.
 - `pile.to_outline` has an answer exactly where the layer is over the pixel, so always for its owner. It
   uses the highest copy that's over the pixel, and of those the leftmost. That the point it gives is the
   right one on that copy is only tested.
+- At a pixel that the layer owns, `pile.to_outline` takes at most 2000 steps (roughly, turns of a loop),
+  whatever the outline and its size. How long that takes is only tested.
 
 **Of `place`:**
 - It refuses just the placements that aren't finite, have a size of 0 or less, or reach too far (past 10^12

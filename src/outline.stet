@@ -1,10 +1,13 @@
 // The form of a shape, before it's given a place, a size and an angle.
 
+import cost
+
 import ./geometry { Edge, Placement, Point, ring_edges, sides }
 import ./pixels { Region, Span, Window, are_in_reading_order, has_pixel }
 import ./problem { Problem }
 import ./raster
 import ./tiling { Tiling, Wrap, fold, repeats }
+import ./trace { Trace }
 
 // How many pixels a shape may reach from its center. That far out, an F64 can still place an edge
 // to a thousandth of a pixel.
@@ -148,7 +151,33 @@ pub fn Outline.footprint(
     }
   }
 
-  tiling = Tiling { window, wrap }
+  drawing = @draw(placement, Tiling { window, wrap })
+  drawing.footprint
+}
+
+// `unfolded` has the home copy's spans if the shape is so large that a pixel could be under any of
+// several copies, and is otherwise empty.
+internal data Drawing { footprint: List<Span>, unfolded: List<Span> }
+
+internal fn Outline.draw(self, placement: Placement, tiling: Tiling) -> Drawing fails Problem {
+  claim succeeds == (@allows(placement) and @fits_tile(placement.size, tiling.window, tiling.wrap))
+  claim if succeeds {
+    are_in_reading_order(result.footprint) and are_in_reading_order(result.unfolded)
+  }
+
+  claim if succeeds {
+    every x: Int, y: Int {
+      has_pixel(result.footprint, x, y) == @is_over_in(placement, tiling, x, y)
+    }
+  }
+
+  claim if succeeds and @needs_trace(placement, tiling) {
+    every x: Int, y: Int {
+      has_pixel(result.unfolded, x, y) == @is_home_over(placement, tiling, x, y)
+    }
+  }
+
+  window = tiling.window
   is_finite = placement.x.is_finite() and placement.y.is_finite() and placement.angle.is_finite()
   if not is_finite or not @allows_size(placement.size, tiling) { fail :bad_placement }
 
@@ -159,38 +188,55 @@ pub fn Outline.footprint(
     prove has_pixel(spans, span.start, span.y)
   }
 
-  if window.encloses(region) { spans } else { fold(spans, window) }
+  if window.encloses(region) { return Drawing { footprint: spans, unfolded: [] } }
+  footprint = fold(spans, window)
+  Drawing { footprint, unfolded: if window.has_room_for(region) { [] } else { spans } }
 }
 
-// Finds the highest copy that's over a pixel of the window, and of those the leftmost. It returns
-// the pixel that's to the home copy what (x, y) is to that one.
+// Finds the highest copy that's over a pixel of the window, and of those the leftmost, and returns
+// where the pixel is on that copy's outline.
 //
-// If the caller knows that some copy is over the pixel, the outline's sides can often be skipped.
-internal fn Outline.find_copy(
+// If the shape shows at the pixel, its trace has the answer, and the outline's sides are skipped.
+internal fn Outline.find_point(
   self,
   placement: Placement,
   tiling: Tiling,
   x: Int,
   y: Int,
-  is_known_over: Bool,
-) -> (Int, Int)? {
+  is_shown: Bool,
+  trace: Trace,
+) -> Point? {
   proved require tiling.window.has(x, y)
-  proved require not is_known_over or @is_over_in(placement, tiling, x, y)
+  proved require not is_shown
+    or (@is_over_in(placement, tiling, x, y) and @is_traced(placement, tiling, trace, x, y))
   claim (result is not none) == @is_over_in(placement, tiling, x, y)
-  claim if result is some((column, row)) { @is_first_copy(placement, tiling, x, y, column, row) }
+  claim if result is some(point) {
+    any column: Int, row: Int {
+      @is_first_copy(placement, tiling, x, y, column, row)
+        and identical(point, tiling.home(placement).to_outline(column, row))
+    }
+  }
+
+  claim if is_shown { cost.steps() <= 2000 }
 
   home = tiling.home(placement)
   region = tiling.region(home, home.size * @reach)
   (width, height) = (tiling.window.width, tiling.window.height)
+  is_only_copy = tiling.window.has_room_for(region)
+  for i, row in [y + height, y, y - height] {
+    invariant not is_shown or cost.steps() <= 500 + 220 * i
 
-  // In a region that's no larger than the window, no pixel comes twice.
-  is_sure =
-    is_known_over and region.right - region.left <= width and region.bottom - region.top <= height
-  for row in [y + height, y, y - height] {
-    for column in [x + width, x, x - width] {
-      if region.has(column, row) and (is_sure or @has_center_of(home, column, row)) {
-        return (column, row)
+    for j, column in [x + width, x, x - width] {
+      invariant not is_shown or cost.steps() <= 505 + 220 * i + 70 * j
+
+      if not region.has(column, row) { continue }
+      is_over = if is_shown {
+        is_only_copy or trace.has(column, row)
+      } else {
+        @has_center_of(home, column, row)
       }
+
+      if is_over { return home.to_outline(column, row) }
     }
   }
 
@@ -270,6 +316,27 @@ internal spec fn Outline.is_first_copy(
           or not @is_home_over(placement, tiling, other_column, other_row)
       }
     }
+}
+
+// Says that a trace is right about each copy that could be over a pixel, if there could be several.
+internal spec fn Outline.is_traced(
+  self,
+  placement: Placement,
+  tiling: Tiling,
+  trace: Trace,
+  x: Int,
+  y: Int,
+) -> Bool {
+  not @needs_trace(placement, tiling) or every row in repeats(y, tiling.window.height) {
+    every column in repeats(x, tiling.window.width) {
+      trace.is_over(column, row) == @is_home_over(placement, tiling, column, row)
+    }
+  }
+}
+
+internal spec fn Outline.needs_trace(self, placement: Placement, tiling: Tiling) -> Bool {
+  home = tiling.home(placement)
+  not tiling.window.has_room_for(tiling.region(home, home.size * @reach))
 }
 
 internal spec fn Outline.is_home_over(

@@ -9,11 +9,12 @@ import ./covers { Cover, are_topmost_first, area_owned, is_seen_in, names }
 import ./fragments { Fragment, are_apart, are_connected, shows, total_area }
 import ./geometry { Placement, Point }
 import ./ground { Ground }
-import ./outline { Outline }
+import ./outline { Drawing, Outline }
 import ./pixels { Span, Window, are_in_reading_order, has_pixel }
 import ./problem { Problem }
 import ./rain { Kind, Rain, falls_within, fits }
 import ./tiling { Tiling, Wrap }
+import ./trace { Trace }
 
 // A shape that can be seen, at least in part.
 pub data Layer<T: Owned> {
@@ -39,6 +40,12 @@ spec fn Layer.is_over_in(self, tiling: Tiling, x: Int, y: Int) -> Bool {
   @outline.is_over_in(@placement, tiling, x, y)
 }
 
+spec fn Layer.is_traced(self, tiling: Tiling, trace: Trace) -> Bool {
+  every x: Int, y: Int {
+    not shows(@fragments, x, y) or @outline.is_traced(@placement, tiling, trace, x, y)
+  }
+}
+
 // What became of a shape. A kept one comes with its index among the layers.
 pub type Outcome = kept(u32) | hidden | missed
 
@@ -48,6 +55,8 @@ pub type Pile<T: Owned + Copy> {
   pub readonly wrap: Wrap,
   // The first layer is the topmost.
   pub readonly layers: List<Layer<T>> = [],
+  // There's one for each layer. They're kept apart, since callers may list a layer's fields.
+  traces: List<Trace> = [],
   // The shapes that were over some pixels, all of which were already covered.
   pub readonly hidden_count: Int = 0,
   // The shapes that were over none of the window's pixels.
@@ -98,6 +107,10 @@ pub type Pile<T: Owned + Copy> {
   // They're in order, with no layer named twice.
   claim every index, layer in @layers {
     are_topmost_first(layer.covered_by) and every cover in layer.covered_by { cover.below == index }
+  }
+  // A layer's trace is right wherever the layer shows.
+  claim @traces.size == @layers.size and every index, layer in @layers {
+    layer.is_traced(Tiling { window: @ground.window, wrap: @wrap }, @traces[index])
   }
 
 spec fn is_seen_over<T: Owned>(ground: Ground, wrap: Wrap, above: u32, layer: Layer<T>) -> Bool {
@@ -155,8 +168,7 @@ pub fn Pile.to_outline(self, index: Int, x: Int, y: Int) -> Point? {
   if not (0 <= column < tiling.window.width and 0 <= row < tiling.window.height) { return none }
 
   is_owner = @ground.owner(column, row) is some(owner) and owner == index
-  (home_x, home_y) = try layer.outline.find_copy(layer.placement, tiling, column, row, is_owner)
-  tiling.home(layer.placement).to_outline(home_x, home_y)
+  layer.outline.find_point(layer.placement, tiling, column, row, is_owner, @traces[index])
 }
 
 // Returns the whole map of owners, in which pixel (x, y) is at `y * width + x`.
@@ -258,7 +270,8 @@ pub fn Pile.place(
   }
 
   tiling = @tiling()
-  footprint = outline.footprint(placement, @ground.window, @wrap)
+  Drawing { footprint, unfolded } = outline.draw(placement, tiling)
+  prove identical(footprint, outline.footprint(placement, @window(), @wrap))
   if footprint.is_empty() {
     @missed_count += 1
     return :missed
@@ -276,6 +289,7 @@ pub fn Pile.place(
   }
 
   covered_by = covers.over(@ground, footprint, index)
+  @traces.push(Trace(unfolded, visible, tiling.window))
   @layers.push(Layer {
     payload,
     outline,
@@ -411,6 +425,7 @@ pub fn Pile.sweep(edit self, least: Int) -> ignorable Int {
   staying.retain(layer => layer.visible_area() >= least)
   prove identical(staying, others)
   prove are_stacked(others, tiling)
+  @traces.clear()
   @ground.clear()
   @restack(staying)
   specks

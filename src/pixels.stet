@@ -33,6 +33,11 @@ internal fn Window.encloses(self, region: Region) -> Bool {
   0 <= region.left and region.right <= @width and 0 <= region.top and region.bottom <= @height
 }
 
+// In a region that's no larger than the window, no pixel comes twice when the window repeats.
+internal fn Window.has_room_for(self, region: Region) -> Bool {
+  region.right - region.left <= @width and region.bottom - region.top <= @height
+}
+
 // A rectangle of pixels, which leaves out `right` and `bottom`. It may stick out of a window by up
 // to the window's own width and height.
 pub data Region { left: Int, top: Int, right: Int, bottom: Int }
