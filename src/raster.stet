@@ -227,18 +227,24 @@ fn first_pixel_from(position: F64, start: Int, end: Int) -> Int {
 // Says that the center of a column or a row comes before a position.
 spec fn is_before(pixel: Int, position: F64) -> Bool { F64(pixel) < position - 0.5 }
 
+spec fn is_past(pixel: Int, position: F64) -> Bool {
+  not is_before(pixel, position) and F64(pixel) != position - 0.5
+}
+
 // Says that the center of a column or a row is at or past `from`, and before `to`.
 spec fn is_within(pixel: Int, from: F64, to: F64) -> Bool {
   not is_before(pixel, from) and is_before(pixel, to)
 }
 
-// A pixel is in a disc if its center is on the chord that runs along the middle of its row.
+// A pixel is in a disc if its center is on the chord that runs along the middle of its row, and at
+// neither end of it.
 pub spec fn is_in_disc(center: Point, radius: F64, x: Int, y: Int) -> Bool {
   rise = (F64(y) + 0.5 - center.y).abs()
   half_chord = ((radius - rise) * (radius + rise)).sqrt()
   is_within(y, center.y - radius, center.y + radius)
     and not (rise >= radius)
-    and is_within(x, center.x - half_chord, center.x + half_chord)
+    and is_past(x, center.x - half_chord)
+    and is_before(x, center.x + half_chord)
 }
 
 // A pixel is in a polygon if an odd number of edges cross its row at or left of its center.

@@ -1,6 +1,8 @@
 // Checks that a disc has none of its rim, and so isn't lopsided.
 
-import fallen { Outline, Pile, Placement, Window }
+import random
+
+import fallen { Outline, Pile, Placement, Span, Window, Wrap }
 import ./pictures { pixels_of }
 
 test "a disc shows only the pixels whose centers are inside its rim" {
@@ -37,4 +39,46 @@ test "a disc that wraps has none of its rim, in its owners or its texture" {
   for (x, y) in [(5, 0), (11, 0), (4, 3), (12, 3)] {
     expect pile.owner(x, y) is none and pile.to_outline(0, x, y) is none
   }
+}
+
+// Lengths here are in half pixels. In a direction that doesn't wrap, the disc is inside the window.
+test "a disc on whole or half pixels is its own mirror image, both ways" (seed: u32) {
+  var rng = random.new(seed)
+  wrap = each(Wrap.all)
+  radius = rng.between(1, 40)
+  (width, cx) = length_and_center(edit rng, radius, wrap.is_across)
+  (height, cy) = length_and_center(edit rng, radius, wrap.is_down)
+  var pile = Pile<Int>(Window(width, height), wrap)
+  pile.place(Outline.disc(), in_pixels(cx, cy, radius), 0)
+  for y in 0..height {
+    for x in 0..width {
+      expect pile.owner(cx - 1 - x, y) == pile.owner(x, y)
+      expect pile.owner(x, cy - 1 - y) == pile.owner(x, y)
+    }
+  }
+}
+
+fn length_and_center(edit rng: random.Rng, radius: Int, wraps: Bool) -> (Int, Int) {
+  if wraps {
+    return (rng.between(radius.ceil_div(2), radius + 3), rng.between(-99, 99))
+  }
+
+  length = radius + rng.between(0, 3)
+  (length, rng.between(radius, 2 * length - radius))
+}
+
+fn in_pixels(x: Int, y: Int, radius: Int) -> Placement {
+  Placement { x: F64(x) / 2.0, y: F64(y) / 2.0, size: F64(radius) / 2.0 }
+}
+
+// The far end of a window is where a float has the fewest digits to spare. Each radius is the long
+// side of many right triangles, so its rim runs through many centers.
+test "so is a disc at the far end of the largest window that holds it" {
+  radius = each(5, 25, 65, 1105, 32_045) * each(1, 2)
+  height = radius + 2
+  window = Window(((1 << 32) - 1) / height, height)
+  (cx, cy) = (2 * window.width - radius - each(0, 1), radius + each(0, 1))
+  spans = Outline.disc().footprint(in_pixels(cx, cy, radius), window)
+  expect not spans.is_empty() and spans.all(span => span.start + span.end == cx)
+  expect spans.reversed().map(span => Span { ..span, y: cy - 1 - span.y }) == spans
 }

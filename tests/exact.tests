@@ -14,8 +14,7 @@ pub fn is_in_rings(rings: [List<(Int, Int)>], x: Int, y: Int) -> Bool {
   inside
 }
 
-// The point is measured from the disc's center. Only the left half of the rim is inside.
+// The point is measured from the disc's center. None of the rim is inside.
 pub fn is_in_disc(radius: Int, x: Int, y: Int) -> Bool {
-  excess = i128(x) * x + i128(y) * y - i128(radius) * radius
-  excess < 0 or (excess == 0 and x < 0)
+  i128(x) * x + i128(y) * y < i128(radius) * radius
 }

@@ -84,11 +84,11 @@ test "every small disc on half pixels agrees with exact arithmetic, even on ties
 }
 
 // Each offset is 5 units long, so the rim runs exactly through the center of pixel (4, 4).
-test "a disc of any size has the left half of its rim, and not the rest" {
+test "a disc of any size has none of its rim" {
   unit = steps_per_pixel * 10.pow(each(0..=11))
   (dx, dy) = each((5, 0), (4, 3), (3, -4), (0, 5), (0, -5), (-3, 4), (-4, -3), (-5, 0))
   spans = disc_footprint(center_of(4) - dx * unit, center_of(4) - dy * unit, 5 * unit)
-  expect pixels_of(spans).has((4, 4)) == (dx < 0)
+  expect not pixels_of(spans).has((4, 4))
 }
 
 test "the rim of a disc of any size is right to a thousandth of a pixel" (seed: u32) {

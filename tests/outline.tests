@@ -213,19 +213,19 @@ test "a disc has the pixels whose centers are within its radius" (seed: u32) {
 }
 
 // Twelve centers are exactly on this rim.
-test "a center on the left half of a disc's rim is inside, and one elsewhere on it isn't" {
+test "a center on a disc's rim is outside it, all the way around" {
   rows = picture(Outline.disc(), Placement { x: 5.5, y: 5.5, size: 5.0 }, 11, 11).split(' ').list()
   expect rows == [
     "...........",
-    "..######...",
-    ".########..",
+    "...#####...",
+    "..#######..",
     ".#########.",
     ".#########.",
-    "##########.",
     ".#########.",
     ".#########.",
-    ".########..",
-    "..######...",
+    ".#########.",
+    "..#######..",
+    "...#####...",
     "...........",
   ]
 }
