@@ -24,6 +24,8 @@
    number of fragments.
 9. After a sweep, no layer shows fewer pixels than the least, so the same sweep again removes nothing.
 10. A sweep removes only specks, and no other layer loses a pixel.
+11. A disc whose center and radius are whole or half pixels is its own mirror image about that center,
+    left to right and top to bottom, unless the window cuts it off.
 
 ## Other rules
 - To cover a shape is to be seen over it. Two shapes that overlap only underneath a third don't cover
@@ -39,8 +41,8 @@
   ends land on exactly the same numbers. Tiles that are turned, even by half a turn, or have a size
   such as 2.2, may be rounded apart at a pixel whose center is on the seam. So may those whose
   centers are outside a window that wraps, since moving a center into the window can round it.
-- A pixel whose center is exactly on the left half of a disc's rim is inside it. One on the right half,
-  or at the very top or bottom, isn't.
+- A pixel whose center is exactly on a disc's rim is outside it, all the way around. One that's off the
+  rim by no more than rounding, as with a radius of the square root of 2, may be on either side.
 - An outline that encloses no area is refused, since it could never cover anything. So is one whose
   area is lost in rounding, at about 10^-14 of its reach squared, or 10^-15 of its reach times its
   perimeter if that's more.

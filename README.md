@@ -144,7 +144,7 @@ Bad input fails with a `Problem`, and changes nothing.
 | `layer.covered_by`, `pile.covers()` | Each `Cover { above, below, area }` says that `above` is what's seen at `area` pixels of `below`. |
 | `pile.hidden_count`, `pile.missed_count` | How many shapes were discarded because they were completely hidden, or were over no pixel. |
 | `pile.coverage()`, `pile.covered_area()`, `pile.uncovered()` | The share and the number of pixels that are covered, and the spans that aren't. |
-| `outline.footprint(placement, window, wrap)` | All the pixels that a shape is over, hidden or not. These are the ones whose centers are inside it, or inside a copy of it. `wrap` is `:neither` by default. |
+| `outline.footprint(placement, window, wrap)` | All the pixels that a shape is over, hidden or not. These are the ones whose centers are inside it, or inside a copy of it. A center on a disc's rim is outside. `wrap` is `:neither` by default. |
 | `pile.to_outline(index, x, y)` | Where a pixel is on a layer's outline, for textures, in any window. It answers from the copy that's over the pixel (the highest and then leftmost, if several are), and is none if there's none. |
 | `placement.to_outline(x, y)` | The same for any pixel, on the shape or off it, with no regard for wrapping. |
 
@@ -225,6 +225,7 @@ true geometry is only tested.
   and how far it extends. They're compared with exact arithmetic, on ties and to a thousandth of a pixel at
   sizes up to the limit, and with trigonometry for turned shapes and `to_outline`. Tiles are compared with a
   model that tries each copy in exact arithmetic, with centers up to 2^51 away.
+- That a disc on whole or half pixels has none of its rim, and is its own mirror image both ways.
 - That moving every shape by whole pixels only rolls a tile around, swept or not, and the demo's veins and
   shadows with it.
 - That shapes reach in from outside the window, and fall evenly up to its corners, wrapping or not, with the

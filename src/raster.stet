@@ -167,7 +167,7 @@ pub fn disc_spans(center: Point, radius: F64, region: Region) -> List<Span> {
     rise = (F64(y) + 0.5 - center.y).abs()
     if rise >= radius { continue }
     half_width = ((radius - rise) * (radius + rise)).sqrt()
-    start = first_pixel_from(center.x - half_width, region.left, region.right)
+    start = first_pixel_past(center.x - half_width, region.left, region.right)
     end = first_pixel_from(center.x + half_width, region.left, region.right)
     add_span(edit spans, Span { y, start, end })
   }
@@ -222,6 +222,16 @@ fn first_pixel_from(position: F64, start: Int, end: Int) -> Int {
   }
 
   (position - 0.5).ceil().to_int_clamped(start, end)
+}
+
+// Does the same, but passes over a pixel whose center is exactly at the position.
+fn first_pixel_past(position: F64, start: Int, end: Int) -> Int {
+  require -(1 << 32) < start <= end < 1 << 33
+  claim start <= result <= end
+  claim every pixel in start..end { (pixel >= result) == is_past(pixel, position) }
+
+  first = first_pixel_from(position, start, end)
+  if first < end and F64(first) == position - 0.5 { first + 1 } else { first }
 }
 
 // Says that the center of a column or a row comes before a position.
