@@ -126,6 +126,9 @@ fn band_area(edges: [Edge], top: F64, bottom: F64) -> F64 {
 }
 
 internal fn Outline.allows_size(self, size: F64, tiling: Tiling) -> Bool {
+  claim result
+    == (size > 0.0 and size * @reach <= 1e12 and @fits_tile(size, tiling.window, tiling.wrap))
+
   size > 0.0 and size * @reach <= max_reach and tiling.allows_reach(size * @reach)
 }
 
@@ -277,8 +280,12 @@ pub spec fn Outline.allows(self, placement: Placement) -> Bool {
 
 // Says that a shape reaches no farther than the window is long, in each direction that wraps.
 pub spec fn Outline.fits_tile(self, size: F64, window: Window, wrap: Wrap) -> Bool {
-  (if wrap is :across | :both { size * @reach <= F64(window.width) } else { true })
-    and if wrap is :down | :both { size * @reach <= F64(window.height) } else { true }
+  (wrap is :neither | :down or @fits_length(size, window.width))
+    and (wrap is :neither | :across or @fits_length(size, window.height))
+}
+
+spec fn Outline.fits_length(self, size: F64, length: Int) -> Bool {
+  size * @reach <= F64(length) or size <= F64(length) / @reach
 }
 
 // Says that a pixel is in the window, and that some copy of the shape is over it. A copy is over a
