@@ -26,6 +26,7 @@
 10. A sweep removes only specks, and no other layer loses a pixel.
 11. A disc whose center and radius are whole or half pixels is its own mirror image about that center,
     left to right and top to bottom, unless the window cuts it off.
+12. A size worked out as the tile's limit divided by the outline's reach is never too large for that tile.
 
 ## Other rules
 - To cover a shape is to be seen over it. Two shapes that overlap only underneath a third don't cover
@@ -48,7 +49,9 @@
   perimeter if that's more.
 - A shape may reach at most 10^12 pixels from its center, beyond which floats can't place its edges
   well. It may also reach at most the window's width if that wraps across, and at most its height if
-  it wraps down. A kind whose largest size reaches farther is refused, even if its weight is 0.
+  it wraps down. A size is within a tile's limit if either multiplying or dividing by the outline's
+  reach says so, but the limit of 10^12 goes by multiplying alone. A kind whose largest size reaches
+  farther is refused, even if its weight is 0.
 - Weights and sizes describe the shapes that fall on a patch of floor. Large shapes reach a window
   from farther away, so more of them than that turn up among its layers. In a direction that
   wraps, centers fall within the window, and large shapes get no such extra chance.

@@ -78,8 +78,9 @@ The demo draws any of its scenes that way, with `tmp/demo leaves tmp/tile.bmp --
 - **Use `pile.to_outline` for textures,** and pass `pile.wrap` to `footprint`. A `Placement` or a `Window`
   alone doesn't know that the pile wraps.
 - **A shape can't outreach the tile.** Its size times its outline's `reach` may be at most the width if the
-  window wraps across, and at most the height if it wraps down. Beyond that, `place` fails with
-  `bad_placement`, and `cover` with `bad_sizes`.
+  window wraps across, and at most the height if it wraps down. So any size up to
+  `width / outline.reach` is allowed, however that rounds, and likewise with the height. Beyond that, `place`
+  and `footprint` fail with `bad_placement`, and `cover` with `bad_sizes`.
 - **It's still one shape,** with one layer and its placement as given. A piece that crosses an edge is one
   fragment, whose spans stay inside the window.
 
@@ -214,6 +215,8 @@ true geometry is only tested.
 **Of outlines:**
 - An outline keeps every corner of every ring, and its `reach` is the distance to the farthest of them.
   A disc's is 1.
+- A size up to a tile's width or height divided by the `reach` is never too large for the tile in that
+  direction, whether for a footprint, for `place` or as a kind's largest.
 - A footprint has exactly the window's pixels that the shape is over, once each, row by row from the top
   left. Polygons follow the even-odd rule, counting all their rings.
 - In a tile, the pixels found past a wrapping edge come back in at the opposite one. That it looks far enough

@@ -129,7 +129,7 @@ internal fn Outline.allows_size(self, size: F64, tiling: Tiling) -> Bool {
   claim result
     == (size > 0.0 and size * @reach <= 1e12 and @fits_tile(size, tiling.window, tiling.wrap))
 
-  size > 0.0 and size * @reach <= max_reach and tiling.allows_reach(size * @reach)
+  size > 0.0 and size * @reach <= max_reach and tiling.allows_size(size, @reach)
 }
 
 // Returns all the window's pixels that the shape is over, hidden or not, in reading order. In a

@@ -18,9 +18,15 @@ pub table Wrap | is_across: Bool | is_down: Bool {
 pub data Tiling { window: Window, wrap: Wrap }
 
 // Within this limit, a shape that's centered in the window reaches no farther than the next tile.
-pub fn Tiling.allows_reach(self, reach: F64) -> Bool {
-  (not @wrap.is_across or reach <= F64(@window.width))
-    and (not @wrap.is_down or reach <= F64(@window.height))
+pub fn Tiling.allows_size(self, size: F64, reach: F64) -> Bool {
+  (not @wrap.is_across or stays_within(size, reach, F64(@window.width)))
+    and (not @wrap.is_down or stays_within(size, reach, F64(@window.height)))
+}
+
+// A caller may work the limit out either way, and rounding can make each refuse what the other
+// allows.
+fn stays_within(size: F64, reach: F64, length: F64) -> Bool {
+  size * reach <= length or size <= length / reach
 }
 
 // Returns the pixel of the window that a pixel repeats. One beyond an edge that doesn't wrap stays
