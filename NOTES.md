@@ -33,10 +33,8 @@
   each other, so each hidden pixel of a shape is put down to exactly one other shape.
 - A shape that's over no pixel is missed, and not hidden. It may have fallen outside the window, or
   between pixel centers.
-- Stopping early may leave a small window barer at edges that don't wrap, since a pile that has just
-  reached its goal tends to have a shape that landed well inside. With discs of radius 2 to 6, stopping
-  at half leaves a corner bare 44% of the time in a 10 by 10 window, and the middle 30%. At 40 by 40
-  they're within two points.
+- Stopping early leaves a window barer at edges that don't wrap when the shapes are large for it,
+  however many pixels it has. Rule 6 is about where shapes fall, and a fixed number of drops is even.
 - A pixel whose center is exactly on a polygon's left or top side is inside it, and one on its right
   or bottom side isn't. So polygons that share a side have no crack or overlap between them, if its
   ends land on exactly the same numbers. Tiles that are turned, even by half a turn, or have a size

@@ -113,6 +113,40 @@ fn main() {
 - **You can cover, place and sweep again,** in any window. Filling the small holes that a sweep leaves
   tends to make new specks, so sweep last.
 
+## Making even test scenes
+**Stopping at a `coverage` below 1 leaves the corners barer than the middle, when shapes are large for the
+window.** The shape that reaches the goal tends to be one that landed well inside. With half of a 120 by 80
+window covered by discs of radius 20 to 60, a corner was bare in 45% of 3000 seeds, and the middle in 30%.
+With radius 3.6 to 9.5, it was 51% and 49%. In a direction that wraps, there's no such bias.
+
+For even scenes, drop a fixed number of shapes instead. Leave `coverage` out, pass that number as
+`max_drops`, and catch `out_of_drops`, which leaves the shapes that fell in the pile:
+
+```stet
+import random
+import shapes/fallen { Kind, Outline, Pile, Sizes, Window }
+
+fn main() {
+  sizes = Sizes { smallest: 20.0, largest: 60.0 }
+  kinds = [Kind<Text> { outline: Outline.disc(), payload: "disc", sizes }]
+
+  var corners = 0, middles = 0
+  for seed in 0..3000 {
+    var pile = Pile<Text>(Window(120, 80)), rng = random.new(seed)
+    pile.cover(kinds, edit rng, max_drops: 4) catch :out_of_drops {}
+
+    if pile.owner(0, 0) is none { corners += 1 }
+    if pile.owner(60, 40) is none { middles += 1 }
+  }
+
+  Console.print("A corner was bare in {corners} scenes of 3000, and the middle in {middles}")
+}
+```
+
+Every pixel is then bare about 48% of the time. The number counts hidden and missed shapes too, and fewer
+fall only if the window is already full. Coverage varies from scene to scene, so choose the number by its
+average. Keeping only the scenes that are near some coverage would bias them again.
+
 ## What you supply
 | | |
 |-|-|
@@ -126,6 +160,7 @@ fn main() {
 `pile.cover(kinds, edit rng, coverage, max_drops)` drops shapes until that share of the window is
 covered, which by default is all of it. They fall as if on an endless floor, so those centered outside
 the window are included when they reach in. In a direction that wraps, they're all centered within it.
+Stopping early can leave the corners barer, as [Making even test scenes](#making-even-test-scenes) explains.
 The same inputs and seed give the same pile. Call it again to cover more, or to put other kinds
 underneath. Shapes that are much smaller or thinner than a pixel, or drawn far from (0, 0), can take
 almost forever. So if the sizes or outlines come from outside, pass `max_drops`, and it fails with
@@ -234,6 +269,7 @@ true geometry is only tested.
 - That shapes reach in from outside the window, and fall evenly up to its corners, wrapping or not, with the
   weights, sizes and angles asked for. The chances are compared with integration, and the drops with a model
   that uses a wide floor, by statistics.
+- That a fixed number of drops leaves a corner bare as often as the middle.
 - The defaults, and that the same seed gives the same pile, as it did before windows could wrap.
 - That `cover` accepts good input and finishes, which depends on chance, and that it refuses bad input, such
   as a kind that's too large for a tile, without changing anything.

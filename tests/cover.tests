@@ -75,7 +75,7 @@ test "a layer has its kind's outline, payload and sizes, and can be placed again
 }
 
 // The number of drops is fixed, because stopping at a coverage favors a last shape that lands well
-// inside. That would show in a window as small as this one (NOTES.md).
+// inside. That would show with shapes that are this large for their window (README.md).
 test "the corners of a window are no barer than its middle" {
   kinds = litter()
   var corners = 0, middles = 0
@@ -87,6 +87,27 @@ test "the corners of a window are no barer than its middle" {
   }
 
   expect middles > 3000 and F64(corners).is_near(F64(middles), 0.07 * F64(middles))
+}
+
+// Returns the shares of 3000 piles that are bare at a corner, and in the middle.
+fn bare_shares(sizes: Sizes, coverage: F64, max_drops: Size?) -> (F64, F64) {
+  discs = Kind { outline: Outline.disc(), payload: 0, sizes }
+  var corners = 0, middles = 0
+  for seed in 0..3000 {
+    var pile = Pile<Int>(Window(120, 80)), rng = random.new(seed)
+    pile.cover([discs], edit rng, coverage, max_drops) catch :out_of_drops {}
+    corners += Int(pile.owner(0, 0) is none)
+    middles += Int(pile.owner(60, 40) is none)
+  }
+
+  (F64(corners) / 3000.0, F64(middles) / 3000.0)
+}
+
+test "large discs leave a corner barer if they stop at half, but not if four of them fall" {
+  sizes = Sizes { smallest: 20.0, largest: 60.0 }
+  (coverage, max_drops, corner, middle) = each((0.5, none, 0.45, 0.3), (1.0, some(4), 0.48, 0.48))
+  shares = bare_shares(sizes, coverage, max_drops)
+  expect shares.0.is_near(corner, 0.04) and shares.1.is_near(middle, 0.04)
 }
 
 test "max_drops stops shapes that are too small to finish" {
