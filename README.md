@@ -190,6 +190,13 @@ that size take as long. A window of 16,384 by 16,384 took 21 seconds and 2.2 GB,
 500. Rows of millions of pixels are slow: with discs of radius 1 to 3, one row of 16 million took 3 minutes,
 and 4000 by 4000 took 6 seconds.
 
+**A detailed outline can make covering take minutes,** since every drop goes through all its corners, even one
+that's tiny or hidden. Covering 3840 by 2160 with leaves of size 2 to 500 and falloff 3 took 1.2 seconds with
+20 corners, 2.4 with 100, 23 with 2000 and 110 with 10,000, which a traced scan can have. So simplify such an
+outline first, to about a hundred corners. If the large shapes need the detail, give it to them alone, as a
+kind of their own. That took 4 seconds, with 10,000 corners for sizes 20 to 500, and 100 corners for sizes 2
+to 20. A `weight` of 99 for the small kind kept the same mix of sizes.
+
 A sweep places the layers that stay again, on the same map. At 3840 by 2160, that took about half as long as
 covering all of the window with small shapes, and about as long as covering it when few shapes were hidden.
 
