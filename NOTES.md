@@ -1,11 +1,7 @@
 # Notes
 
 ## Open questions
-- **Should a speck's pixel go bare even when a layer that stays lies under it?** The ticket says that
-  a speck's pixels go back to bare ground, but there that would break rule 1: the lower layer would
-  have a hole, and the next shape to fall would be seen through it, over a layer that's higher up. So
-  such a pixel goes to the topmost layer that stays and is over it, and only the others go bare. A
-  sweep may then lower the coverage by less than the specks' area, or not at all.
+None.
 
 ## Rules that must always hold
 1. Every covered pixel belongs to the topmost shape over it, and a pixel with no shape over it belongs
@@ -27,6 +23,8 @@
 11. A disc whose center and radius are whole or half pixels is its own mirror image about that center,
     left to right and top to bottom, unless the window cuts it off.
 12. A size worked out as the tile's limit divided by the outline's reach is never too large for that tile.
+13. A speck's pixel goes to the topmost layer that stays and is over it, and goes bare only if there's
+    none.
 
 ## Other rules
 - To cover a shape is to be seen over it. Two shapes that overlap only underneath a third don't cover
