@@ -224,8 +224,8 @@ true geometry is only tested.
 - `pile.to_outline` has an answer exactly where the layer is over the pixel, so always for its owner. It
   uses the highest copy that's over the pixel, and of those the leftmost. That the point it gives is the
   right one on that copy is only tested.
-- At a pixel that the layer owns, `pile.to_outline` takes at most 2000 steps (roughly, turns of a loop),
-  whatever the outline and its size. How long that takes is only tested.
+- At a pixel that the layer owns, `pile.to_outline` never draws the outline again, whatever its size. That
+  it's quick there is only tested.
 
 **Of `place`:**
 - It refuses just the placements that aren't finite, have a size of 0 or less, or reach too far (past 10^12

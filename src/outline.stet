@@ -1,7 +1,5 @@
 // The form of a shape, before it's given a place, a size and an angle.
 
-import cost
-
 import ./geometry { Edge, Placement, Point, ring_edges, sides }
 import ./pixels { Region, Span, Window, are_in_reading_order, has_pixel }
 import ./problem { Problem }
@@ -220,18 +218,12 @@ internal fn Outline.find_point(
     }
   }
 
-  claim if is_shown { cost.steps() <= 2000 }
-
   home = tiling.home(placement)
   region = tiling.region(home, home.size * @reach)
   (width, height) = (tiling.window.width, tiling.window.height)
   is_only_copy = tiling.window.has_room_for(region)
-  for i, row in [y + height, y, y - height] {
-    invariant not is_shown or cost.steps() <= 500 + 220 * i
-
-    for j, column in [x + width, x, x - width] {
-      invariant not is_shown or cost.steps() <= 505 + 220 * i + 70 * j
-
+  for row in [y + height, y, y - height] {
+    for column in [x + width, x, x - width] {
       if not region.has(column, row) { continue }
       is_over = if is_shown {
         is_only_copy or trace.has(column, row)

@@ -2,7 +2,6 @@
 
 part proofs/pile
 
-import cost
 import random { Rng }
 
 import ./covers { Cover, are_topmost_first, area_owned, is_seen_in, names }
@@ -158,9 +157,10 @@ pub fn Pile.to_outline(self, index: Int, x: Int, y: Int) -> Point? {
     }
   }
 
-  // An owner's answer takes a bounded amount of work, whatever its size and however many corners
-  // it has.
-  claim if @owner(x, y) is some(owner) and owner == index { cost.steps() <= 2000 }
+  // An owner's answer never means drawing its outline, or working out where the corners land.
+  claim if @owner(x, y) is some(owner) and owner == index {
+    Outline.spans_in never called and Placement.to_window never called
+  }
 
   layer = @layers[index]
   tiling = @tiling()

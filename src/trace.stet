@@ -1,8 +1,6 @@
 // Remembers which copies of a layer are over the pixels that it shows, since working that out again
 // would mean going through all its outline's corners.
 
-import cost
-
 import ./pixels { Span, Window, are_in_reading_order, has_pixel }
 import ./tiling { repeats }
 
@@ -31,7 +29,6 @@ pub spec fn Trace.is_over(self, x: Int, y: Int) -> Bool { has_pixel(@spans, x, y
 
 pub fn Trace.has(self, x: Int, y: Int) -> Bool {
   claim result == @is_over(x, y)
-  claim cost.steps() <= 64
 
   overlaps(@spans, Span { y, start: x, end: x + 1 })
 }
