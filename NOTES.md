@@ -48,6 +48,8 @@ None.
   it wraps down. A size is within a tile's limit if either multiplying or dividing by the outline's
   reach says so, but the limit of 10^12 goes by multiplying alone. A kind whose largest size reaches
   farther is refused, even if its weight is 0.
+- An infinite size is always refused, even if it came of dividing a tile's limit by a reach so tiny that
+  the quotient overflowed.
 - Weights and sizes describe the shapes that fall on a patch of floor. Large shapes reach a window
   from farther away, so more of them than that turn up among its layers. In a direction that
   wraps, centers fall within the window, and large shapes get no such extra chance.
