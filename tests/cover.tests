@@ -1,6 +1,6 @@
 import random
 
-import fallen { Kind, Outline, Pile, Placement, Sizes, Window }
+import fallen { Angles, Kind, Outline, Pile, Placement, Sizes, Window }
 
 fn litter() -> List<Kind<Text>> {
   triangle = Outline.polygon([(1.0, 0.0), (-0.5, 0.8), (-0.5, -0.8)])
@@ -59,6 +59,22 @@ test "covering more changes nothing that was there, and ends as one call would" 
   expect pile.layers[..before.layers.size] == before.layers
   for i, owner in before.owners() { expect owner is none or pile.owners()[i] == owner }
   expect pile == covered(seed, 0.9)
+}
+
+test "covering on after running out of drops ends as one call would" {
+  kinds = [Kind { ..litter()[0], sizes: Sizes { smallest: 2.0, largest: 6.0 } }]
+  var pile = Pile<Text>(Window(40, 30)), rng = random.new(5)
+  for layers in [9, 18] {
+    expect pile.cover(kinds, edit rng, max_drops: 10) fails :out_of_drops
+    expect pile.layers.size == layers
+  }
+
+  pile.cover(kinds, edit rng)
+  expect (pile.layers.size, pile.hidden_count, pile.missed_count) == (79, 178, 17)
+
+  var at_once = Pile<Text>(Window(40, 30)), fresh_rng = random.new(5)
+  at_once.cover(kinds, edit fresh_rng)
+  expect pile == at_once
 }
 
 test "a layer has its kind's outline, payload and sizes, and can be placed again" (seed: u32) {
@@ -127,4 +143,24 @@ test "a request that's refused changes neither the pile nor the random numbers" 
 
   var unused = random.new(2)
   expect pile == covered(1, 0.5) and rng.next() == unused.next()
+}
+
+test "the first fault in a request is the one that's named, even if the window is full" {
+  good = litter()[0]
+  backward = Sizes { smallest: 2.0, largest: 1.0 }
+  var kinds = [
+    good,
+    Kind { ..good, angles: Angles { least: 1.0, most: 0.0 }, weight: -1.0 },
+    Kind { ..good, sizes: backward },
+  ]
+
+  var pile = Pile<Text>(Window(4, 4)), rng = random.new(1)
+  pile.cover([good], edit rng)
+  before = copy pile
+  expect pile.cover(kinds, edit rng, 1.5) fails :bad_coverage
+  expect pile.cover(kinds, edit rng, 1.0) fails :bad_angles(1)
+
+  kinds[1].sizes = backward
+  expect pile.cover(kinds, edit rng, 1.0) fails :bad_sizes(1)
+  expect pile == before
 }

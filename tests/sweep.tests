@@ -2,7 +2,7 @@
 
 import random
 
-import fallen { Cover, Kind, Outline, Pile, Placement, Sizes, Window, Wrap }
+import fallen { Cover, Kind, Outline, Pile, Placement, Sizes, Span, Window, Wrap }
 import ./copies { random_shape }
 import ./pictures { pixels_of, pixels_where }
 import ./pile { box, connected_pieces, origin, paint, picture }
@@ -87,6 +87,32 @@ test "a speck leaves no hole in the layers under it, for a later shape to show t
   expect pile.layers.map(layer => layer.fragments.size) == [1, 1]
   expect pile.covers() == [Cover { above: 0, below: 1, area: 5 }]
   expect pile.place(box(2, 0, 3, 2), origin, "d") == :hidden
+}
+
+test "fragments that a speck parted are joined over a wrapping edge" {
+  var pile = boxes([(-1, 2, 0, 3), (-3, 2, 3, 3)], :across)
+  expect pile.layers[1].fragments.map(fragment => fragment.area()) == [3, 2]
+  expect pile.sweep(2) == 1
+  expect pile.layers[0].fragments.map(fragment => fragment.spans)
+    == [[Span { y: 2, start: 0, end: 3 }, Span { y: 2, start: 5, end: 8 }]]
+  expect pile.covers().is_empty()
+}
+
+test "a layer that shows around a frame and through its hole is whole once the frame is swept out" {
+  frame = Outline.of_rings([
+    [(1.0, 1.0), (5.0, 1.0), (5.0, 5.0), (1.0, 5.0)],
+    [(2.0, 2.0), (4.0, 2.0), (4.0, 4.0), (2.0, 4.0)],
+  ])
+
+  var pile = Pile<Text>(Window(6, 6))
+  pile.place(frame, origin, "frame")
+  pile.place(box(0, 0, 6, 6), origin, "box")
+  expect pile.layers[0].visible_area() == 12 and pile.to_outline(0, 2, 2) is none
+  expect pile.layers[1].fragments.map(fragment => fragment.area()) == [20, 4]
+  expect pile.layers[1].covered_by == [Cover { above: 0, below: 1, area: 12 }]
+
+  expect pile.sweep(13) == 1
+  expect pile.layers[0].fragments.map(fragment => fragment.area()) == [36]
 }
 
 test "a speck goes even if it would have shown enough without the speck above it" {

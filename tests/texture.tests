@@ -2,8 +2,9 @@
 
 import random
 
-import fallen { Kind, Outline, Pile, Point, Sizes, Window, Wrap }
+import fallen { Kind, Outline, Pile, Placement, Point, Sizes, Window, Wrap }
 import ./copies { random_shape }
+import ./pile { box, origin }
 
 test "a pixel's place comes from the highest and then leftmost copy that's over it" (seed: u32) {
   var rng = random.new(seed)
@@ -56,4 +57,31 @@ test "without wrapping, an owner's pixel is where its placement says" (seed: u32
       expect pile.to_outline(index, x, y) == pile.layers[index].placement.to_outline(x, y)
     }
   }
+}
+
+test "a pixel has the same place on an outline when it's hidden, and when a sweep uncovers it" {
+  bar = Outline.polygon([(-5.0, -5.0), (-3.0, -5.0), (5.0, 5.0), (3.0, 5.0)])
+  place = Point { x: 4.5, y: 4.5 }
+  var pile = Pile<Text>(Window(8, 8), :both)
+  pile.place(box(0, 0, 1, 1), origin, "box")
+  pile.place(bar, Placement { x: 4.0, y: 4.0 }, "bar")
+  expect pile.owner(0, 0) == 0 and pile.to_outline(1, 0, 0) == place
+
+  expect pile.sweep(2) == 1
+  expect pile.layers.map(layer => layer.payload) == ["bar"]
+  expect pile.layers[0].fragments.map(fragment => fragment.area()) == [18]
+  for (x, y) in [(0, 0), (8, -8)] {
+    expect pile.owner(x, y) == 0 and pile.to_outline(0, x, y) == place
+  }
+}
+
+test "in a tile of one pixel, a disc is missed, kept, hidden or refused" {
+  disc = Outline.disc()
+  var pile = Pile<Int>(Window(1, 1), :both)
+  expect pile.place(disc, Placement { ..origin, size: 0.5 }, 0) == :missed
+  expect pile.place(disc, origin, 1) == :kept(0)
+  for (x, y) in [(0, 0), (-7, 12)] { expect pile.to_outline(0, x, y) == Point { x: 0.5, y: 0.5 } }
+
+  expect pile.place(disc, Placement { x: 0.5, y: 0.5, size: 0.5 }, 2) == :hidden
+  expect pile.place(disc, Placement { ..origin, size: 1.001 }, 3) fails :bad_placement
 }
