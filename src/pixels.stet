@@ -56,6 +56,17 @@ pub spec fn has_pixel(spans: [Span], x: Int, y: Int) -> Bool {
   any span in spans { span.has(x, y) }
 }
 
+// Says whether a span shares a pixel with any of some others.
+pub fn overlaps(spans: [Span], span: Span) -> Bool {
+  proved require are_in_reading_order(spans)
+  claim result == any other in spans {
+    other.y == span.y and other.start < span.end and span.start < other.end
+  }
+
+  next = spans.partition_point(other => (other.y, other.end) <= (span.y, span.start))
+  spans.get(next) is some(other) and other.y == span.y and other.start < span.end
+}
+
 // Says that some spans are in reading order, that none is empty, and that no two touch in a row.
 pub spec fn are_in_reading_order(spans: [Span]) -> Bool {
   (every span in spans { span.start < span.end }) and every j in 0..spans.size {

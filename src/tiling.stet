@@ -4,8 +4,10 @@
 // whole, and what sticks out is folded back in. That moves whole pixels, so rounding can't open a
 // seam.
 
+import arrays
+
 import ./geometry { Placement }
-import ./pixels { Region, Span, Window, are_in_reading_order, has_pixel }
+import ./pixels { Region, Span, Window, are_in_reading_order, has_pixel, overlaps }
 
 // The directions in which a window repeats. Across is left to right, and down is top to bottom.
 pub table Wrap | is_across: Bool | is_down: Bool {
@@ -91,7 +93,7 @@ pub fn fold(spans: [Span], window: Window) -> List<Span> {
   merge(pieces)
 }
 
-// Cuts a span at the window's left and right edges, and moves each piece into the window.
+// Adds the pieces that a span folds into.
 fn add_pieces(edit pieces: List<Span>, span: Span, window: Window) {
   proved require -window.height <= span.y < 2 * window.height
   claim every piece in pieces { piece.start < piece.end or (old pieces).has(piece) }
@@ -100,11 +102,28 @@ fn add_pieces(edit pieces: List<Span>, span: Span, window: Window) {
       == (has_pixel(old pieces, x, y) or (window.has(x, y) and repeats_at(span, window, x, y)))
   }
 
-  y = span.y.floor_mod(window.height)
-  for shift in [-window.width, 0, window.width] {
-    (start, end) = (max(span.start - shift, 0), min(span.end - shift, window.width))
-    if start < end { pieces.push(Span { y, start, end }) }
+  for piece in cut(span, window) {
+    if piece.start < piece.end { pieces.push(piece) }
   }
+}
+
+// Says whether a span lands on any of some others when it's folded into the window.
+pub fn folds_onto(span: Span, others: [Span], window: Window) -> Bool {
+  proved require are_in_reading_order(others)
+  claim every x: Int, y: Int {
+    if window.has(x, y) and has_pixel(others, x, y) and repeats_at(span, window, x, y) { result }
+  }
+
+  cut(span, window).any(piece => piece.start < piece.end and overlaps(others, piece))
+}
+
+// Cuts a span at the window's left and right edges, and moves each piece into the window. Where the
+// span has no such piece, the end isn't past the start.
+fn cut(span: Span, window: Window) -> [Span; 3] {
+  y = span.y.floor_mod(window.height)
+  arrays.map([-window.width, 0, window.width], shift => {
+    Span { y, start: max(span.start - shift, 0), end: min(span.end - shift, window.width) }
+  })
 }
 
 // Says that a span has a pixel, or the same pixel of one of the eight tiles around it.

@@ -1,8 +1,8 @@
 // Remembers which copies of a layer are over the pixels that it shows, since working that out again
 // would mean going through all its outline's corners.
 
-import ./pixels { Span, Window, are_in_reading_order, has_pixel }
-import ./tiling { repeats }
+import ./pixels { Span, Window, are_in_reading_order, has_pixel, overlaps }
+import ./tiling { folds_onto, repeats }
 
 // Some of the spans of a shape's home copy, as they were before they were folded into the window.
 pub type Trace { spans: List<Span> }
@@ -31,25 +31,4 @@ pub fn Trace.has(self, x: Int, y: Int) -> Bool {
   claim result == @is_over(x, y)
 
   overlaps(@spans, Span { y, start: x, end: x + 1 })
-}
-
-fn folds_onto(span: Span, visible: [Span], window: Window) -> Bool {
-  proved require are_in_reading_order(visible)
-
-  y = span.y.floor_mod(window.height)
-  [-window.width, 0, window.width].any(shift => {
-    (start, end) = (max(span.start - shift, 0), min(span.end - shift, window.width))
-    start < end and overlaps(visible, Span { y, start, end })
-  })
-}
-
-// Says whether a span shares a pixel with any of some others.
-fn overlaps(spans: [Span], span: Span) -> Bool {
-  proved require are_in_reading_order(spans)
-  claim result == any other in spans {
-    other.y == span.y and other.start < span.end and span.start < other.end
-  }
-
-  next = spans.partition_point(other => (other.y, other.end) <= (span.y, span.start))
-  spans.get(next) is some(other) and other.y == span.y and other.start < span.end
 }
