@@ -1,12 +1,12 @@
 // The form of a shape, before it's given a place, a size and an angle.
 
-import ./geometry { Edge, Placement, Point, ring_edges, sides }
+import ./copies { Copies }
+import ./geometry { Placement, Point, ring_edges, sides }
 import ./outline_area { has_area }
 import ./pixels { Region, Span, Window, are_in_reading_order, has_pixel }
 import ./problem { Problem }
 import ./raster
-import ./tiling { Tiling, Wrap, fold, repeats }
-import ./trace { Trace }
+import ./tiling { Tiling, Wrap }
 
 // How many pixels a shape may reach from its center. That far out, an F64 can still place an edge
 // to a thousandth of a pixel.
@@ -93,7 +93,7 @@ pub fn Outline.footprint(
   claim if succeeds { are_in_reading_order(result) }
   claim if succeeds {
     every x: Int, y: Int {
-      has_pixel(result, x, y) == @is_over_in(placement, Tiling { window, wrap }, x, y)
+      has_pixel(result, x, y) == Copies(self, placement, Tiling { window, wrap }).are_over(x, y)
     }
   }
 
@@ -103,102 +103,12 @@ pub fn Outline.footprint(
     }
   }
 
-  drawing = @draw(placement, Tiling { window, wrap })
+  drawing = Copies(self, placement, Tiling { window, wrap }).draw()
   drawing.footprint
 }
 
-// `unfolded` has the home copy's spans if the shape is so large that a pixel could be under any of
-// several copies, and is otherwise empty.
-internal data Drawing { footprint: List<Span>, unfolded: List<Span> }
-
-internal fn Outline.draw(self, placement: Placement, tiling: Tiling) -> Drawing fails Problem {
-  claim succeeds == (@allows(placement) and @fits_tile(placement.size, tiling.window, tiling.wrap))
-  claim if succeeds {
-    are_in_reading_order(result.footprint) and are_in_reading_order(result.unfolded)
-  }
-
-  claim if succeeds {
-    every x: Int, y: Int {
-      has_pixel(result.footprint, x, y) == @is_over_in(placement, tiling, x, y)
-    }
-  }
-
-  claim if succeeds and @needs_trace(placement, tiling) {
-    every x: Int, y: Int {
-      has_pixel(result.unfolded, x, y) == @is_home_over(placement, tiling, x, y)
-    }
-  }
-
-  window = tiling.window
-  is_finite = placement.x.is_finite() and placement.y.is_finite() and placement.angle.is_finite()
-  if not is_finite or not @allows_size(placement.size, tiling) { fail :bad_placement }
-
-  home = tiling.home(placement)
-  region = tiling.region(home, home.size * @reach)
-  spans = @spans_in(home, region)
-  prove every span in spans { region.top <= span.y < region.bottom } by {
-    prove has_pixel(spans, span.start, span.y)
-  }
-
-  if window.encloses(region) { return Drawing { footprint: spans, unfolded: [] } }
-  footprint = fold(spans, window)
-  Drawing { footprint, unfolded: if window.has_room_for(region) { [] } else { spans } }
-}
-
-// Finds the highest copy that's over a pixel of the window, and of those the leftmost, and returns
-// where the pixel is on that copy's outline.
-//
-// If the shape shows at the pixel, its trace has the answer, and the outline's sides are skipped.
-internal fn Outline.find_point(
-  self,
-  placement: Placement,
-  tiling: Tiling,
-  x: Int,
-  y: Int,
-  is_shown: Bool,
-  trace: Trace,
-) -> Point? {
-  proved require tiling.window.has(x, y)
-  proved require not is_shown
-    or (@is_over_in(placement, tiling, x, y) and @is_traced(placement, tiling, trace, x, y))
-  claim (result is not none) == @is_over_in(placement, tiling, x, y)
-  claim if result is some(point) {
-    any column: Int, row: Int {
-      @is_first_copy(placement, tiling, x, y, column, row)
-        and identical(point, tiling.home(placement).to_outline(column, row))
-    }
-  }
-
-  home = tiling.home(placement)
-  region = tiling.region(home, home.size * @reach)
-  (width, height) = (tiling.window.width, tiling.window.height)
-  is_only_copy = tiling.window.has_room_for(region)
-  for row in [y + height, y, y - height] {
-    for column in [x + width, x, x - width] {
-      if not region.has(column, row) { continue }
-      is_over = if is_shown {
-        is_only_copy or trace.has(column, row)
-      } else {
-        @has_center_of(home, column, row)
-      }
-
-      if is_over { return home.to_outline(column, row) }
-    }
-  }
-
-  none
-}
-
-// This asks what draws the footprint, so that the two can't disagree on a tie.
-fn Outline.has_center_of(self, placement: Placement, x: Int, y: Int) -> Bool {
-  claim result == @is_over(placement, x, y)
-
-  spans = @spans_in(placement, Region { left: x, top: y, right: x + 1, bottom: y + 1 })
-  prove spans.is_empty() or has_pixel(spans, spans[0].start, spans[0].y)
-  not spans.is_empty()
-}
-
-fn Outline.spans_in(self, placement: Placement, region: Region) -> List<Span> {
+// Returns the pixels of a region that the shape is over, leaving aside any copies.
+internal fn Outline.spans_in(self, placement: Placement, region: Region) -> List<Span> {
   claim are_in_reading_order(result)
   claim every x: Int, y: Int {
     has_pixel(result, x, y) == (region.has(x, y) and @is_over(placement, x, y))
@@ -229,75 +139,6 @@ pub spec fn Outline.fits_tile(self, size: F64, window: Window, wrap: Wrap) -> Bo
 
 spec fn Outline.fits_length(self, size: F64, length: Int) -> Bool {
   size * @reach <= F64(length) or size <= F64(length) / @reach
-}
-
-// Says that a pixel is in the window, and that some copy of the shape is over it. A copy is over a
-// pixel if the home copy is over the same pixel of another tile.
-internal spec fn Outline.is_over_in(
-  self,
-  placement: Placement,
-  tiling: Tiling,
-  x: Int,
-  y: Int,
-) -> Bool {
-  tiling.window.has(x, y) and any row in repeats(y, tiling.window.height) {
-    any column in repeats(x, tiling.window.width) { @is_home_over(placement, tiling, column, row) }
-  }
-}
-
-// Says that (column, row) repeats (x, y), and is the last pixel under the home copy that does. The
-// farther down or right it is, the farther up or left is the copy that it stands for.
-internal spec fn Outline.is_first_copy(
-  self,
-  placement: Placement,
-  tiling: Tiling,
-  x: Int,
-  y: Int,
-  column: Int,
-  row: Int,
-) -> Bool {
-  (columns, rows) = (repeats(x, tiling.window.width), repeats(y, tiling.window.height))
-  columns.has(column)
-    and rows.has(row)
-    and @is_home_over(placement, tiling, column, row)
-    and every other_row in rows {
-      every other_column in columns {
-        (other_row, other_column) <= (row, column)
-          or not @is_home_over(placement, tiling, other_column, other_row)
-      }
-    }
-}
-
-// Says that a trace is right about each copy that could be over a pixel, if there could be several.
-internal spec fn Outline.is_traced(
-  self,
-  placement: Placement,
-  tiling: Tiling,
-  trace: Trace,
-  x: Int,
-  y: Int,
-) -> Bool {
-  not @needs_trace(placement, tiling) or every row in repeats(y, tiling.window.height) {
-    every column in repeats(x, tiling.window.width) {
-      trace.is_over(column, row) == @is_home_over(placement, tiling, column, row)
-    }
-  }
-}
-
-internal spec fn Outline.needs_trace(self, placement: Placement, tiling: Tiling) -> Bool {
-  home = tiling.home(placement)
-  not tiling.window.has_room_for(tiling.region(home, home.size * @reach))
-}
-
-internal spec fn Outline.is_home_over(
-  self,
-  placement: Placement,
-  tiling: Tiling,
-  x: Int,
-  y: Int,
-) -> Bool {
-  home = tiling.home(placement)
-  tiling.region(home, home.size * @reach).has(x, y) and @is_over(home, x, y)
 }
 
 // Says that the center of a pixel is inside the shape, leaving aside any copies.

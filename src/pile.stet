@@ -4,16 +4,16 @@ part proofs/pile
 
 import random { Rng }
 
+import ./copies { Copies, Drawing, Trace }
 import ./covers { Cover, are_topmost_first, area_owned, is_seen_in, names }
 import ./fragments { Fragment, are_apart, are_connected, shows, total_area }
 import ./geometry { Placement, Point }
 import ./ground { Ground }
-import ./outline { Drawing, Outline }
+import ./outline { Outline }
 import ./pixels { Span, Window, are_in_reading_order, has_pixel }
 import ./problem { Problem }
 import ./rain { Kind, Rain, falls_within, fits }
 import ./tiling { Tiling, Wrap }
-import ./trace { Trace }
 
 // A shape that can be seen, at least in part.
 pub data Layer<T: Owned> {
@@ -32,16 +32,18 @@ pub fn Layer.visible_area(self) -> Int {
   @fragments.sum(fragment => fragment.area())
 }
 
+fn Layer.copies(self, tiling: Tiling) -> Copies { Copies(@outline, @placement, tiling) }
+
 // This leaves aside any copies, which `is_over_in` allows for.
 pub spec fn Layer.is_over(self, x: Int, y: Int) -> Bool { @outline.is_over(@placement, x, y) }
 
 spec fn Layer.is_over_in(self, tiling: Tiling, x: Int, y: Int) -> Bool {
-  @outline.is_over_in(@placement, tiling, x, y)
+  @copies(tiling).are_over(x, y)
 }
 
 spec fn Layer.is_traced(self, tiling: Tiling, trace: Trace) -> Bool {
-  every x: Int, y: Int {
-    not shows(@fragments, x, y) or @outline.is_traced(@placement, tiling, trace, x, y)
+  trace.is_in_order() and every x: Int, y: Int {
+    not shows(@fragments, x, y) or @copies(tiling).are_traced(trace, x, y)
   }
 }
 
@@ -151,10 +153,7 @@ pub fn Pile.to_outline(self, index: Int, x: Int, y: Int) -> Point? {
   claim (result is not none) == shape.is_over_in(@tiling(), pixel.0, pixel.1)
   claim if @owner(x, y) is some(owner) and owner == index { result is not none }
   claim if result is some(point) {
-    any column: Int, row: Int {
-      shape.outline.is_first_copy(shape.placement, @tiling(), pixel.0, pixel.1, column, row)
-        and identical(point, @tiling().home(shape.placement).to_outline(column, row))
-    }
+    shape.copies(@tiling()).is_on_first_copy(point, pixel.0, pixel.1)
   }
 
   // An owner's answer never means drawing its outline, or working out where the corners land.
@@ -162,13 +161,16 @@ pub fn Pile.to_outline(self, index: Int, x: Int, y: Int) -> Point? {
     Outline.spans_in never called and Placement.to_window never called
   }
 
-  layer = @layers[index]
   tiling = @tiling()
   (column, row) = tiling.pixel(x, y)
   if not (0 <= column < tiling.window.width and 0 <= row < tiling.window.height) { return none }
 
-  is_owner = @ground.owner(column, row) is some(owner) and owner == index
-  layer.outline.find_point(layer.placement, tiling, column, row, is_owner, @traces[index])
+  shape_copies = @layers[index].copies(tiling)
+  if @ground.owner(column, row) is some(owner) and owner == index {
+    shape_copies.find_traced_point(@traces[index], column, row)
+  } else {
+    shape_copies.find_point(column, row)
+  }
 }
 
 // Returns the whole map of owners, in which pixel (x, y) is at `y * width + x`.
@@ -270,7 +272,7 @@ pub fn Pile.place(
   }
 
   tiling = @tiling()
-  Drawing { footprint, unfolded } = outline.draw(placement, tiling)
+  Drawing { footprint, trace } = Copies(outline, placement, tiling).draw()
   prove identical(footprint, outline.footprint(placement, @window(), @wrap))
   if footprint.is_empty() {
     @missed_count += 1
@@ -289,7 +291,7 @@ pub fn Pile.place(
   }
 
   covered_by = covers.over(@ground, footprint, index)
-  @traces.push(Trace(unfolded, visible, tiling.window))
+  @traces.push(trace.narrowed_to(visible, tiling.window))
   @layers.push(Layer {
     payload,
     outline,

@@ -1,13 +1,8 @@
-// Windows that repeat across a floor.
-//
-// A shape's copies are never drawn one by one. The copy that's centered in the window is drawn
-// whole, and what sticks out is folded back in. That moves whole pixels, so rounding can't open a
-// seam.
+// Windows that repeat across a floor, and the folding of the floor's pixels into the window.
 
 import arrays
 
-import ./geometry { Placement }
-import ./pixels { Region, Span, Window, are_in_reading_order, has_pixel, overlaps }
+import ./pixels { Span, Window, are_in_reading_order, has_pixel, overlaps }
 
 // The directions in which a window repeats. Across is left to right, and down is top to bottom.
 pub table Wrap | is_across: Bool | is_down: Bool {
@@ -45,39 +40,6 @@ pub fn Tiling.pixel(self, x: Int, y: Int) -> (Int, Int) {
   (column, row)
 }
 
-// Returns the copy whose center is within the window, in each direction that wraps.
-pub fn Tiling.home(self, placement: Placement) -> Placement {
-  claim identical((result.size, result.angle), (placement.size, placement.angle))
-  claim if @wrap is :neither | :down { identical(result.x, placement.x) }
-  claim if @wrap is :neither | :across { identical(result.y, placement.y) }
-
-  Placement {
-    ..placement,
-    x: if @wrap.is_across { placement.x.floor_mod(F64(@window.width)) } else { placement.x },
-    y: if @wrap.is_down { placement.y.floor_mod(F64(@window.height)) } else { placement.y },
-  }
-}
-
-// Returns the pixels that matter to a shape's home copy. They stop at an edge that doesn't wrap,
-// and otherwise go as far as the shape reaches.
-pub fn Tiling.region(self, home: Placement, reach: F64) -> Region {
-  claim @wrap.is_across or (result.left == 0 and result.right == @window.width)
-  claim @wrap.is_down or (result.top == 0 and result.bottom == @window.height)
-  claim -@window.width <= result.left and result.right <= 2 * @window.width
-  claim -@window.height <= result.top and result.bottom <= 2 * @window.height
-
-  (width, height) = (@window.width, @window.height)
-  (left, right) = if @wrap.is_across { pixels_near(home.x, reach, width) } else { (0, width) }
-  (top, bottom) = if @wrap.is_down { pixels_near(home.y, reach, height) } else { (0, height) }
-  Region { left, top, right, bottom }
-}
-
-// Rounding outward leaves half a pixel to spare, which is far more than an edge can be off by.
-fn pixels_near(center: F64, reach: F64, period: Int) -> (Int, Int) {
-  start = (center - reach).floor().to_int_clamped(-period, period)
-  (start, (center + reach).ceil().to_int_clamped(start, 2 * period))
-}
-
 // Moves spans into the window from the eight tiles around it, and joins those that then meet.
 pub fn fold(spans: [Span], window: Window) -> List<Span> {
   proved require every span in spans { -window.height <= span.y < 2 * window.height }
@@ -107,14 +69,24 @@ fn add_pieces(edit pieces: List<Span>, span: Span, window: Window) {
   }
 }
 
-// Says whether a span lands on any of some others when it's folded into the window.
-pub fn folds_onto(span: Span, others: [Span], window: Window) -> Bool {
-  proved require are_in_reading_order(others)
+// Returns just the spans that land on a wanted pixel when they're folded into the window.
+pub fn folding_onto(spans: [Span], wanted: [Span], window: Window) -> List<Span> {
+  proved require are_in_reading_order(spans) and are_in_reading_order(wanted)
+  claim are_in_reading_order(result)
   claim every x: Int, y: Int {
-    if window.has(x, y) and has_pixel(others, x, y) and repeats_at(span, window, x, y) { result }
+    if window.has(x, y) and has_pixel(wanted, x, y) { agree_at(result, spans, window, x, y) }
   }
 
-  cut(span, window).any(piece => piece.start < piece.end and overlaps(others, piece))
+  spans.filter(span => folds_onto(span, wanted, window))
+}
+
+fn folds_onto(span: Span, wanted: [Span], window: Window) -> Bool {
+  proved require are_in_reading_order(wanted)
+  claim every x: Int, y: Int {
+    if window.has(x, y) and has_pixel(wanted, x, y) and repeats_at(span, window, x, y) { result }
+  }
+
+  cut(span, window).any(piece => piece.start < piece.end and overlaps(wanted, piece))
 }
 
 // Cuts a span at the window's left and right edges, and moves each piece into the window. Where the
@@ -136,6 +108,15 @@ spec fn repeats_at(span: Span, window: Window, x: Int, y: Int) -> Bool {
 
 pub spec fn has_repeat(spans: [Span], window: Window, x: Int, y: Int) -> Bool {
   any span in spans { repeats_at(span, window, x, y) }
+}
+
+// Says that two lists of spans have the same repeats of a pixel.
+pub spec fn agree_at(spans: [Span], others: [Span], window: Window, x: Int, y: Int) -> Bool {
+  every row in repeats(y, window.height) {
+    every column in repeats(x, window.width) {
+      has_pixel(spans, column, row) == has_pixel(others, column, row)
+    }
+  }
 }
 
 pub spec fn repeats(pixel: Int, period: Int) -> [Int] { [pixel - period, pixel, pixel + period] }
