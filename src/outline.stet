@@ -93,7 +93,7 @@ pub fn Outline.footprint(
   claim if succeeds { are_in_reading_order(result) }
   claim if succeeds {
     every x: Int, y: Int {
-      has_pixel(result, x, y) == Copies(self, placement, Tiling { window, wrap }).are_over(x, y)
+      has_pixel(result, x, y) == Copies(self, placement, Tiling(window, wrap)).are_over(x, y)
     }
   }
 
@@ -103,7 +103,7 @@ pub fn Outline.footprint(
     }
   }
 
-  drawing = Copies(self, placement, Tiling { window, wrap }).draw()
+  drawing = Copies(self, placement, Tiling(window, wrap)).draw()
   drawing.footprint
 }
 

@@ -75,21 +75,17 @@ pub type Pile<T: Owned + Copy> {
   // A pixel's owner is over it, and no layer that's over it is higher up.
   claim every x: Int, y: Int {
     if @ground.owner(x, y) is some(index) {
-      index < @layers.size
-        and @layers[index].is_over_in(Tiling { window: @ground.window, wrap: @wrap }, x, y)
+      index < @layers.size and @layers[index].is_over_in(@tiling(), x, y)
     }
   }
   claim every index, layer in @layers {
     every x: Int, y: Int {
-      if layer.is_over_in(Tiling { window: @ground.window, wrap: @wrap }, x, y) {
-        @ground.owner(x, y) is some(owner) and owner <= index
-      }
+      if layer.is_over_in(@tiling(), x, y) { @ground.owner(x, y) is some(owner) and owner <= index }
     }
   }
   // Each fragment is connected, and touches no other, even over an edge that wraps.
   claim every layer in @layers {
-    are_connected(layer.fragments, Tiling { window: @ground.window, wrap: @wrap })
-      and are_apart(layer.fragments, Tiling { window: @ground.window, wrap: @wrap })
+    are_connected(layer.fragments, @tiling()) and are_apart(layer.fragments, @tiling())
   }
   claim every layer in @layers {
     every fragment in layer.fragments { are_in_reading_order(fragment.spans) }
@@ -102,7 +98,7 @@ pub type Pile<T: Owned + Copy> {
   claim every index, layer in @layers {
     every above: u32 {
       names(layer.covered_by, above)
-        == (above != index and is_seen_over(@ground, @wrap, above, layer))
+        == (above != index and is_seen_over(@ground, @tiling(), above, layer))
     }
   }
   // They're in order, with no layer named twice.
@@ -110,12 +106,15 @@ pub type Pile<T: Owned + Copy> {
     are_topmost_first(layer.covered_by) and every cover in layer.covered_by { cover.below == index }
   }
   // A layer's trace is right wherever the layer shows.
-  claim @traces.size == @layers.size and every index, layer in @layers {
-    layer.is_traced(Tiling { window: @ground.window, wrap: @wrap }, @traces[index])
-  }
+  claim @traces.size == @layers.size
+    and every index, layer in @layers { layer.is_traced(@tiling(), @traces[index]) }
 
-spec fn is_seen_over<T: Owned>(ground: Ground, wrap: Wrap, above: u32, layer: Layer<T>) -> Bool {
-  tiling = Tiling { window: ground.window, wrap }
+spec fn is_seen_over<T: Owned>(
+  ground: Ground,
+  tiling: Tiling,
+  above: u32,
+  layer: Layer<T>,
+) -> Bool {
   any x: Int, y: Int {
     layer.is_over_in(tiling, x, y) and ground.owner(x, y) == above
   }
@@ -131,7 +130,8 @@ pub fn Pile.new(window: Window, wrap: Wrap = :neither) -> Pile<T> {
 
 pub fn Pile.window(self) -> Window { @ground.window }
 
-fn Pile.tiling(self) -> Tiling { Tiling { window: @ground.window, wrap: @wrap } }
+// This isn't a field, since the ground has the window, and callers read the field `wrap`.
+fn Pile.tiling(self) -> Tiling { Tiling(@ground.window, @wrap) }
 
 // Returns the index of the layer that's seen at a pixel, or none if the pixel is uncovered. A pixel
 // beyond an edge that wraps has the owner of the one that it repeats, and beyond any other has
@@ -302,14 +302,14 @@ pub fn Pile.place(
 
   spec added = @layers[index]
   prove every above: u32 {
-    is_seen_in(@ground, footprint, above) == is_seen_over(@ground, @wrap, above, added)
+    is_seen_in(@ground, footprint, above) == is_seen_over(@ground, tiling, above, added)
   } by {
-    seen_in_footprint(@ground, @wrap, footprint, added, above)
+    seen_in_footprint(@ground, tiling, footprint, added, above)
   }
 
   prove every layer in old @layers {
     every above: u32 {
-      is_seen_over(@ground, @wrap, above, layer) == is_seen_over(old @ground, @wrap, above, layer)
+      is_seen_over(@ground, tiling, above, layer) == is_seen_over(old @ground, tiling, above, layer)
     }
   } by {
     // Every pixel under an earlier layer had an owner already.
@@ -363,9 +363,7 @@ pub fn Pile.cover(
     }
   }
 
-  claim before Pile<T>.place(pile, _, placement, _) {
-    falls_within(placement, pile.window(), pile.wrap)
-  }
+  claim before Pile<T>.place(pile, _, placement, _) { falls_within(placement, pile.tiling()) }
 
   // Every shape that falls is kept or counted.
   claim if succeeds or fails :out_of_drops {
@@ -380,7 +378,7 @@ pub fn Pile.cover(
   }
 
   if not (0.0 <= coverage <= 1.0) { fail :bad_coverage }
-  rain = Rain(kinds, @ground.window, @wrap)
+  rain = Rain(kinds, @tiling())
   var drops = 0
   while @coverage() < coverage {
     // Each drop only adds to the pile.
@@ -553,15 +551,13 @@ pub proof fn area_is_pixels_owned(pile: Pile<Int>, index: u32) {
 
 proof fn seen_in_footprint<T: Owned>(
   ground: Ground,
-  wrap: Wrap,
+  tiling: Tiling,
   footprint: [Span],
   layer: Layer<T>,
   above: u32,
 ) {
-  require every x: Int, y: Int {
-    has_pixel(footprint, x, y) == layer.is_over_in(Tiling { window: ground.window, wrap }, x, y)
-  }
+  require every x: Int, y: Int { has_pixel(footprint, x, y) == layer.is_over_in(tiling, x, y) }
 
   require every span in footprint { ground.window.holds(span) }
-  claim is_seen_in(ground, footprint, above) == is_seen_over(ground, wrap, above, layer)
+  claim is_seen_in(ground, footprint, above) == is_seen_over(ground, tiling, above, layer)
 }

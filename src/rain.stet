@@ -17,10 +17,9 @@ import random { Rng }
 
 import ./geometry { Placement }
 import ./outline { Outline }
-import ./pixels { Window }
 import ./problem { Problem }
 import ./sizes { Sizes }
-import ./tiling { Tiling, Wrap }
+import ./tiling { Tiling }
 
 // A range of angles, in radians clockwise, which are all equally likely.
 pub data Angles { least: F64 = 0.0, most: F64 = tau }
@@ -38,26 +37,23 @@ pub data Kind<T: Owned> {
 data Source { kind: Int, reach: F64, sizes: Sizes, angles: Angles }
 
 // `totals` has the running total of the sources' chances.
-pub type Rain { window: Window, wrap: Wrap, sources: List<Source>, totals: List<F64> }
+pub type Rain { tiling: Tiling, sources: List<Source>, totals: List<F64> }
 
 // `kind` is a position in the list of kinds.
 pub data Drop { kind: Int, placement: Placement }
 
-pub fn Rain.new<T: Owned>(kinds: [Kind<T>], window: Window, wrap: Wrap = :neither) -> Rain
-    fails Problem {
+pub fn Rain.new<T: Owned>(kinds: [Kind<T>], tiling: Tiling) -> Rain fails Problem {
   claim succeeds
-    == ((every kind in kinds { kind.is_valid(Tiling { window, wrap }) })
-      and any kind in kinds { kind.weight > 0.0 })
+    == ((every kind in kinds { kind.is_valid(tiling) }) and any kind in kinds { kind.weight > 0.0 })
   claim if succeeds {
-    result.window == window
-      and result.wrap == wrap
-      and every source in result.sources { source.is_from(kinds) }
+    result.tiling == tiling and every source in result.sources { source.is_from(kinds) }
   }
 
   claim if succeeds {
     every index, kind in kinds { kind.weight <= 0.0 or has_kind(result.sources, index) }
   }
 
+  Tiling { window, wrap } = tiling
   (width, height) = (F64(window.width), F64(window.height))
   (across, down) = (open_sides(wrap.is_across), open_sides(wrap.is_down))
   box_terms = [(width * height, 0.0), (width * down + height * across, 1.0), (across * down, 2.0)]
@@ -66,7 +62,7 @@ pub fn Rain.new<T: Owned>(kinds: [Kind<T>], window: Window, wrap: Wrap = :neithe
     invariant log_chances.size == sources.size
     invariant every i in 0..index { kinds[i].weight <= 0.0 or has_kind(sources, i) }
 
-    check(kind, index, Tiling { window, wrap })
+    check(kind, index, tiling)
     if kind.weight == 0.0 { continue }
 
     reach = kind.outline.reach
@@ -98,7 +94,7 @@ pub fn Rain.new<T: Owned>(kinds: [Kind<T>], window: Window, wrap: Wrap = :neithe
     totals.push(total)
   }
 
-  Rain { window, wrap, sources, totals }
+  Rain { tiling, sources, totals }
 }
 
 // How many of the window's two sides a shape can reach in from, in one direction.
@@ -143,13 +139,13 @@ pub fn Rain.next(self, edit rng: Rng) -> Drop {
     source.kind == result.kind and fits(result.placement, source.sizes, source.angles)
   }
 
-  claim falls_within(result.placement, @window, @wrap)
+  claim falls_within(result.placement, @tiling)
 
   mark = rng.float() * @totals[@totals.size - 1]
   source = @sources[@totals.partition_point(total => total <= mark)]
   size = source.sizes.pick(rng.float())
-  x = pick_center(edit rng, @window.width, @wrap.is_across, size * source.reach)
-  y = pick_center(edit rng, @window.height, @wrap.is_down, size * source.reach)
+  x = pick_center(edit rng, @tiling.window.width, @tiling.wrap.is_across, size * source.reach)
+  y = pick_center(edit rng, @tiling.window.height, @tiling.wrap.is_down, size * source.reach)
   angle = between(edit rng, source.angles.least, source.angles.most)
   Drop { kind: source.kind, placement: Placement { x, y, size, angle } }
 }
@@ -163,7 +159,8 @@ fn pick_center(edit rng: Rng, length: Int, wraps: Bool, reach: F64) -> F64 {
 }
 
 // Says that a center is within the window, in each direction that wraps.
-pub spec fn falls_within(placement: Placement, window: Window, wrap: Wrap) -> Bool {
+pub spec fn falls_within(placement: Placement, tiling: Tiling) -> Bool {
+  Tiling { window, wrap } = tiling
   (wrap is :neither | :down or is_within(placement.x, window.width))
     and (wrap is :neither | :across or is_within(placement.y, window.height))
 }
