@@ -14,11 +14,7 @@ import ./problem { Problem }
 import ./tiling { Tiling, agree_at, fold, folding_onto, repeats }
 
 // All the copies of one shape. In a window that doesn't wrap, there's only the home copy.
-pub type Copies { outline: read Outline, placement: Placement, tiling: Tiling }
-
-pub fn Copies.new(outline: Outline, placement: Placement, tiling: Tiling) -> Copies {
-  Copies { outline, placement, tiling }
-}
+pub data Copies { outline: read Outline, placement: Placement, tiling: Tiling }
 
 // The home copy, and the pixels that matter to it.
 data Home { placement: Placement, region: Region }

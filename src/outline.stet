@@ -92,9 +92,8 @@ pub fn Outline.footprint(
   claim succeeds == (@allows(placement) and @fits_tile(placement.size, window, wrap))
   claim if succeeds { are_in_reading_order(result) }
   claim if succeeds {
-    every x: Int, y: Int {
-      has_pixel(result, x, y) == Copies(self, placement, Tiling(window, wrap)).are_over(x, y)
-    }
+    spec all = Copies { outline: self, placement, tiling: Tiling { window, wrap } }
+    every x: Int, y: Int { has_pixel(result, x, y) == all.are_over(x, y) }
   }
 
   claim if succeeds and wrap is :neither {
@@ -103,7 +102,7 @@ pub fn Outline.footprint(
     }
   }
 
-  drawing = Copies(self, placement, Tiling(window, wrap)).draw()
+  drawing = Copies { outline: self, placement, tiling: Tiling { window, wrap } }.draw()
   drawing.footprint
 }
 

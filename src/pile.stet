@@ -32,7 +32,9 @@ pub fn Layer.visible_area(self) -> Int {
   @fragments.sum(fragment => fragment.area())
 }
 
-fn Layer.copies(self, tiling: Tiling) -> Copies { Copies(@outline, @placement, tiling) }
+spec fn Layer.copies(self, tiling: Tiling) -> Copies {
+  Copies { outline: @outline, placement: @placement, tiling }
+}
 
 // This leaves aside any copies, which `is_over_in` allows for.
 pub spec fn Layer.is_over(self, x: Int, y: Int) -> Bool { @outline.is_over(@placement, x, y) }
@@ -131,7 +133,7 @@ pub fn Pile.new(window: Window, wrap: Wrap = :neither) -> Pile<T> {
 pub fn Pile.window(self) -> Window { @ground.window }
 
 // This isn't a field, since the ground has the window, and callers read the field `wrap`.
-fn Pile.tiling(self) -> Tiling { Tiling(@ground.window, @wrap) }
+fn Pile.tiling(self) -> Tiling { Tiling { window: @ground.window, wrap: @wrap } }
 
 // Returns the index of the layer that's seen at a pixel, or none if the pixel is uncovered. A pixel
 // beyond an edge that wraps has the owner of the one that it repeats, and beyond any other has
@@ -165,11 +167,12 @@ pub fn Pile.to_outline(self, index: Int, x: Int, y: Int) -> Point? {
   (column, row) = tiling.pixel(x, y)
   if not (0 <= column < tiling.window.width and 0 <= row < tiling.window.height) { return none }
 
-  shape_copies = @layers[index].copies(tiling)
+  layer = @layers[index]
+  layer_copies = Copies { outline: layer.outline, placement: layer.placement, tiling }
   if @ground.owner(column, row) is some(owner) and owner == index {
-    shape_copies.find_traced_point(@traces[index], column, row)
+    layer_copies.find_traced_point(@traces[index], column, row)
   } else {
-    shape_copies.find_point(column, row)
+    layer_copies.find_point(column, row)
   }
 }
 
@@ -272,7 +275,7 @@ pub fn Pile.place(
   }
 
   tiling = @tiling()
-  Drawing { footprint, trace } = Copies(outline, placement, tiling).draw()
+  Drawing { footprint, trace } = Copies { outline, placement, tiling }.draw()
   prove identical(footprint, outline.footprint(placement, @window(), @wrap))
   if footprint.is_empty() {
     @missed_count += 1

@@ -25,7 +25,7 @@ test "cover places every drop just as it was drawn, until enough is covered" (se
   goal = if rng.chance(0.3) { 1.0 } else { rng.float() }
 
   var model = Pile<Int>(window, wrap), model_rng = copy rng
-  rain = Rain(kinds, Tiling(window, wrap))
+  rain = Rain(kinds, model.tiling())
   while F64(model.owners().count(owner => owner is not none)) / F64(window.area()) < goal {
     drop = rain.next(edit model_rng)
     model.place(kinds[drop.kind].outline, drop.placement, drop.kind)

@@ -6,8 +6,12 @@ fn discs(smallest: F64, largest: F64, falloff: F64 = 0.0, weight: F64 = 1.0) -> 
   Kind { outline: Outline.disc(), payload: 0, sizes: Sizes { smallest, largest, falloff }, weight }
 }
 
+fn rain_on(kinds: [Kind<Int>], window: Window, wrap: Wrap = :neither) -> Rain {
+  Rain(kinds, Tiling { window, wrap })
+}
+
 fn drops(kinds: [Kind<Int>], window: Window, count: Int, wrap: Wrap = :neither) -> List<Drop> {
-  rain = Rain(kinds, Tiling(window, wrap))
+  rain = rain_on(kinds, window, wrap)
   var rng = random.new(1)
   List.filled_by(count, _ => rain.next(edit rng))
 }
@@ -109,7 +113,7 @@ fn kinds_at(scale: F64) -> List<Kind<Int>> {
 test "each kind and size has its share of the shapes that can reach the window" {
   window = each(Window(1, 1), Window(9, 5), Window(200, 2), Window(2, 200), Window(60_000, 7000))
   kinds = kinds_at(each(0.1, 1.0, 5000.0, 1e10))
-  rain = Rain(kinds, Tiling(window))
+  rain = rain_on(kinds, window)
   total = kinds.sum(kind => reaching(kind, window, F64.infinity()))
   for index, kind in kinds {
     for limit in [(kind.sizes.smallest + kind.sizes.largest) / 2.0, F64.infinity()] {
@@ -143,7 +147,7 @@ test "centers are spread evenly over the box that reaches the window, right up t
 test "large shapes get no extra chance in a direction that wraps" {
   (window, wrap) = (each(Window(12, 40), Window(200, 12)), each(Wrap.across, Wrap.down, Wrap.both))
   kinds = kinds_at(each(0.1, 1.0))
-  rain = Rain(kinds, Tiling(window, wrap))
+  rain = rain_on(kinds, window, wrap)
   total = kinds.sum(kind => reaching(kind, window, F64.infinity(), wrap))
   for index, kind in kinds {
     for limit in [(kind.sizes.smallest + kind.sizes.largest) / 2.0, F64.infinity()] {
@@ -222,30 +226,30 @@ test "every drop can be placed, even at the ends of what a kind allows" {
 test "a bad kind is named" {
   good = discs(1.0, 2.0)
   window = Window(1, 1)
-  expect Rain([good, discs(2.0, 1.0)], Tiling(window)) fails :bad_sizes(1)
-  expect Rain([good, discs(2.0, 2e12)], Tiling(window)) fails :bad_sizes(1)
+  expect rain_on([good, discs(2.0, 1.0)], window) fails :bad_sizes(1)
+  expect rain_on([good, discs(2.0, 2e12)], window) fails :bad_sizes(1)
 
   long = Outline.polygon([(4.0, 0.0), (0.0, 1.0), (0.0, -1.0)])
-  expect Rain([Kind { ..discs(1.0, 3e11), outline: long }], Tiling(window)) fails :bad_sizes(0)
-  expect Rain([good, discs(2.0, 1.0, weight: 0.0)], Tiling(window)) fails :bad_sizes(1)
+  expect rain_on([Kind { ..discs(1.0, 3e11), outline: long }], window) fails :bad_sizes(0)
+  expect rain_on([good, discs(2.0, 1.0, weight: 0.0)], window) fails :bad_sizes(1)
 
   bad = each(-1.0, F64.nan(), F64.infinity())
-  expect Rain([Kind { ..good, angles: Angles { most: bad } }], Tiling(window)) fails :bad_angles(0)
-  expect Rain([good, good, Kind { ..good, weight: bad }], Tiling(window)) fails :bad_weight(2)
+  expect rain_on([Kind { ..good, angles: Angles { most: bad } }], window) fails :bad_angles(0)
+  expect rain_on([good, good, Kind { ..good, weight: bad }], window) fails :bad_weight(2)
 }
 
 test "a kind whose largest size would reach too far for a tile is named, whatever its weight" {
   (wrap, limit) = each((Wrap.across, 8.0), (Wrap.down, 6.0), (Wrap.both, 6.0))
   long = Outline.polygon([(4.0, 0.0), (0.0, 1.0), (0.0, -1.0)])
   (good, window) = (Kind { ..discs(1.0, limit / 4.0), outline: long }, Window(8, 6))
-  expect Rain([good], Tiling(window, wrap)) succeeds
+  expect rain_on([good], window, wrap) succeeds
 
   bad = Kind { ..discs(1.0, limit / 4.0 + 1e-9, weight: each(0.0, 1.0)), outline: long }
-  expect Rain([good, bad], Tiling(window, wrap)) fails :bad_sizes(1)
+  expect rain_on([good, bad], window, wrap) fails :bad_sizes(1)
   expect "{Problem.bad_sizes(1)}".contains("width if it wraps across, and its height if it wraps")
 }
 
 test "some kind has to be able to fall" {
-  expect Rain(List<Kind<Int>>(), Tiling(Window(1, 1))) fails :no_kinds
-  expect Rain([discs(1.0, 2.0, weight: 0.0)], Tiling(Window(1, 1))) fails :no_kinds
+  expect rain_on(List<Kind<Int>>(), Window(1, 1)) fails :no_kinds
+  expect rain_on([discs(1.0, 2.0, weight: 0.0)], Window(1, 1)) fails :no_kinds
 }

@@ -14,8 +14,6 @@ pub table Wrap | is_across: Bool | is_down: Bool {
 
 pub data Tiling { window: Window, wrap: Wrap }
 
-pub fn Tiling.new(window: Window, wrap: Wrap = :neither) -> Tiling { Tiling { window, wrap } }
-
 // Within this limit, a shape that's centered in the window reaches no farther than the next tile.
 pub fn Tiling.allows_size(self, size: F64, reach: F64) -> Bool {
   (not @wrap.is_across or stays_within(size, reach, F64(@window.width)))
