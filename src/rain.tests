@@ -1,4 +1,4 @@
-import /tests/chance { is_likely }
+import /tests/helpers/chance { is_likely }
 import ./pixels { Window }
 import ./tiling { Wrap }
 

@@ -1,7 +1,7 @@
 import random
 
-import /tests/exact
-import /tests/pictures { pixels_of }
+import /tests/models/exact
+import /tests/helpers/pictures { pixels_of }
 import ./geometry { ring_edges }
 
 const region = Region { left: -6, top: -5, right: 3, bottom: 2 }

@@ -4,6 +4,7 @@ import math { tau }
 import random { Rng }
 
 import fallen { Outline }
+import ./helpers/shapes { box_ring }
 
 // Returns a ring with the same sides, each cut into `pieces`.
 fn subdivided(ring: [(F64, F64)], pieces: Int) -> List<(F64, F64)> {
@@ -32,10 +33,6 @@ test "a ring that's traced twice has no area, wherever the corners are on its si
   }
 }
 
-fn box(left: F64, top: F64, width: F64, height: F64) -> List<(F64, F64)> {
-  [(left, top), (left + width, top), (left + width, top + height), (left, top + height)]
-}
-
 fn turned(ring: [(F64, F64)], angle: F64) -> List<(F64, F64)> {
   (cos, sin) = (angle.cos(), angle.sin())
   ring.map(((x, y)) => (x * cos - y * sin, x * sin + y * cos))
@@ -50,7 +47,8 @@ test "the limit is on the whole area, however many corners or rings it has" (see
     for area in [3e-14, 3e-15] {
       step = length / F64(parts)
       rings = List.filled_by(parts, i => {
-        subdivided(turned(box(0.0, 1.0 - step * F64(i + 1), area / length, step), angle), pieces)
+        top = 1.0 - step * F64(i + 1)
+        subdivided(turned(box_ring(0.0, top, area / length, top + step), angle), pieces)
       })
 
       if area > 1e-14 {

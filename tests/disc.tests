@@ -3,7 +3,8 @@
 import random
 
 import fallen { Outline, Pile, Placement, Span, Window, Wrap }
-import ./pictures { pixels_of }
+import ./helpers/pictures { pixels_of }
+import ./helpers/shapes { box_ring, origin }
 
 test "a disc shows only the pixels whose centers are inside its rim" {
   (y, size, area) = each(
@@ -26,8 +27,8 @@ test "a disc whose rim just touches two centers is missed" {
 }
 
 test "a box still has the centers on its left and top sides" {
-  box = Outline.polygon([(0.5, 0.5), (2.5, 0.5), (2.5, 2.5), (0.5, 2.5)])
-  spans = box.footprint(Placement { x: 0.0, y: 0.0 }, Window(61, 61))
+  outline = Outline.polygon(box_ring(0.5, 0.5, 2.5, 2.5))
+  spans = outline.footprint(origin, Window(61, 61))
   expect pixels_of(spans) == [(0, 0), (0, 1), (1, 0), (1, 1)]
 }
 
@@ -49,7 +50,7 @@ test "a disc on whole or half pixels is its own mirror image, both ways" (seed: 
   (width, cx) = length_and_center(edit rng, radius, wrap.is_across)
   (height, cy) = length_and_center(edit rng, radius, wrap.is_down)
   var pile = Pile<Int>(Window(width, height), wrap)
-  pile.place(Outline.disc(), in_pixels(cx, cy, radius), 0)
+  pile.place(Outline.disc(), placement_in_halves(cx, cy, radius), 0)
   for y in 0..height {
     for x in 0..width {
       expect pile.owner(cx - 1 - x, y) == pile.owner(x, y)
@@ -67,7 +68,7 @@ fn length_and_center(edit rng: random.Rng, radius: Int, wraps: Bool) -> (Int, In
   (length, rng.between(radius, 2 * length - radius))
 }
 
-fn in_pixels(x: Int, y: Int, radius: Int) -> Placement {
+fn placement_in_halves(x: Int, y: Int, radius: Int) -> Placement {
   Placement { x: F64(x) / 2.0, y: F64(y) / 2.0, size: F64(radius) / 2.0 }
 }
 
@@ -78,7 +79,7 @@ test "so is a disc at the far end of the largest window that holds it" {
   height = radius + 2
   window = Window(((1 << 32) - 1) / height, height)
   (cx, cy) = (2 * window.width - radius - each(0, 1), radius + each(0, 1))
-  spans = Outline.disc().footprint(in_pixels(cx, cy, radius), window)
+  spans = Outline.disc().footprint(placement_in_halves(cx, cy, radius), window)
   expect not spans.is_empty() and spans.all(span => span.start + span.end == cx)
   expect spans.reversed().map(span => Span { ..span, y: cy - 1 - span.y }) == spans
 }

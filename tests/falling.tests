@@ -4,8 +4,9 @@ import math { tau }
 import random { Rng }
 
 import fallen { Angles, Kind, Layer, Outline, Pile, Placement, Sizes, Window }
-import ./chance { is_likely }
-import ./pictures { pixels_of }
+import ./helpers/chance { is_likely }
+import ./helpers/pictures { pixels_of }
+import ./helpers/shapes { box_ring }
 
 // Returns the layers that come of dropping shapes one at a time, each on bare ground.
 fn lone_layers(kinds: [Kind<Int>], window: Window, drops: Int) -> List<Layer<Int>> {
@@ -57,13 +58,13 @@ test "a range of one angle and one size gives exactly those" {
   expect layers.all(layer => layer.placement.size == 3.0 and layer.placement.angle == 0.7)
 }
 
-fn box(left: F64, top: F64, right: F64, bottom: F64) -> List<(F64, F64)> {
-  [(left, top), (right, top), (right, bottom), (left, bottom)]
-}
-
 // Most of this outline's area is in its last ring, which is far from its center.
 fn islands() -> Outline {
-  Outline.of_rings([box(-0.5, -0.5, 0.5, 0.5), box(0.0, 1.0, 1.0, 2.0), box(2.0, -1.5, 4.0, 1.5)])
+  Outline.of_rings([
+    box_ring(-0.5, -0.5, 0.5, 0.5),
+    box_ring(0.0, 1.0, 1.0, 2.0),
+    box_ring(2.0, -1.5, 4.0, 1.5),
+  ])
 }
 
 test "every pixel is as likely to be covered, even by a ring that's far off center" {

@@ -4,8 +4,9 @@ import math { tau }
 import random { Rng }
 
 import fallen { Outline, Placement, Span, Window }
-import ./exact { is_in_disc, is_in_rings }
-import ./pictures { pixels_of, pixels_where }
+import ./helpers/pictures { pixels_of, pixels_where }
+import ./helpers/shapes { origin }
+import ./models/exact { is_in_disc, is_in_rings }
 
 const window = Window(10, 8)
 
@@ -13,16 +14,23 @@ const window = Window(10, 8)
 const steps_per_pixel = 1024
 const half_pixel = steps_per_pixel / 2
 
-fn in_pixels(steps: Int) -> F64 { F64(steps) / F64(steps_per_pixel) }
+fn steps_to_pixels(steps: Int) -> F64 { F64(steps) / F64(steps_per_pixel) }
 fn center_of(pixel: Int) -> Int { pixel * steps_per_pixel + half_pixel }
 
 fn disc_footprint(x: Int, y: Int, radius: Int) -> List<Span> {
-  placement = Placement { x: in_pixels(x), y: in_pixels(y), size: in_pixels(radius) }
+  placement = Placement {
+    x: steps_to_pixels(x),
+    y: steps_to_pixels(y),
+    size: steps_to_pixels(radius),
+  }
+
   Outline.disc().footprint(placement, window)
 }
 
 fn outline_of(rings: [List<(Int, Int)>]) -> Outline {
-  Outline.of_rings(rings.map(ring => ring.map(((x, y)) => (in_pixels(x), in_pixels(y)))))
+  Outline.of_rings(
+    rings.map(ring => ring.map(((x, y)) => (steps_to_pixels(x), steps_to_pixels(y))))
+  )
 }
 
 // Makes the spans that a footprint should have: in reading order, and each as long as it can be.
@@ -67,7 +75,7 @@ test "every ring and every corner counts, however many there are" (seed: u32) {
       (half_pixel * rng.between(-6, 26), half_pixel * rng.between(-6, 22))
     }))
 
-    expect outline_of(rings).footprint(Placement { x: 0.0, y: 0.0 }, window)
+    expect outline_of(rings).footprint(origin, window)
       == spans_where((x, y) => is_in_rings(rings, x, y))
   }
 }
@@ -115,7 +123,7 @@ test "the side of a polygon of any size is right to a thousandth of a pixel" (se
       moved(through, length, bearing + 1.0),
     ]
 
-    spans = outline_of([ring]).footprint(Placement { x: 0.0, y: 0.0 }, window)
+    spans = outline_of([ring]).footprint(origin, window)
     expect is_within_a_step(spans, (x, y) => is_in_rings([ring], x, y))
   }
 }

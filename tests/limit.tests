@@ -4,31 +4,30 @@ import math { tau }
 import random
 
 import fallen { Kind, Outline, Pile, Placement, Sizes, Window, Wrap }
-
-fn square() -> Outline {
-  Outline.polygon([(-1.0, -1.0), (1.0, -1.0), (1.0, 1.0), (-1.0, 1.0)])
-}
+import ./helpers/shapes { box }
 
 test "a square at the limit fills a tile, and a slightly larger one is refused" {
+  square = box(-1, -1, 1, 1)
   var pile = Pile<Int>(Window(7, 7), :both)
-  placement = Placement { x: 3.5, y: 3.5, size: 7.0 / square().reach }
-  expect pile.place(square(), Placement { ..placement, size: 4.95 }, 0) fails :bad_placement
+  placement = Placement { x: 3.5, y: 3.5, size: 7.0 / square.reach }
+  expect pile.place(square, Placement { ..placement, size: 4.95 }, 0) fails :bad_placement
   expect pile == Pile<Int>(Window(7, 7), :both)
 
-  expect pile.place(square(), placement, 0) == :kept(0)
+  expect pile.place(square, placement, 0) == :kept(0)
   expect pile.layers[0].visible_area() == 49
 }
 
 test "squares up to the limit cover a tile" {
+  square = box(-1, -1, 1, 1)
   (window, wrap) = each(
     (Window(112, 112), Wrap.both),
     (Window(112, 20), Wrap.across),
     (Window(20, 112), Wrap.down),
   )
 
-  sizes = Sizes { smallest: 10.0, largest: 112.0 / square().reach }
+  sizes = Sizes { smallest: 10.0, largest: 112.0 / square.reach }
   var pile = Pile<Int>(window, wrap), rng = random.new(1)
-  pile.cover([Kind { outline: square(), payload: 0, sizes }], edit rng)
+  pile.cover([Kind { outline: square, payload: 0, sizes }], edit rng)
   expect pile.uncovered().is_empty()
 }
 

@@ -2,45 +2,35 @@ import math { pi, tau }
 import random
 
 import fallen { Outline, Placement, Window }
-import ./exact { is_in_rings }
-import ./pictures { draw, pixels_of, pixels_where }
-
-const origin = Placement { x: 0.0, y: 0.0 }
-
-fn picture(outline: Outline, placement: Placement, width: Int, height: Int) -> Text {
-  window = Window(width, height)
-  pixels = pixels_of(outline.footprint(placement, window))
-  draw(window, (x, y) => if pixels.has((y, x)) { "#" } else { "." })
-}
-
-fn square(half: F64) -> List<(F64, F64)> {
-  [(-half, -half), (half, -half), (half, half), (-half, half)]
-}
+import ./helpers/pictures { footprint_picture, pixels_of, pixels_where }
+import ./helpers/shapes { origin, square_ring }
+import ./models/exact { is_in_rings }
 
 test "a center on a left or top side is inside, and one on a right or bottom side isn't" {
-  outline = Outline.polygon(square(1.0))
-  expect picture(outline, Placement { x: 1.5, y: 1.5 }, 3, 3) == "##. ##. ..."
+  outline = Outline.polygon(square_ring(1.0))
+  expect footprint_picture(outline, Placement { x: 1.5, y: 1.5 }, 3, 3) == "##. ##. ..."
 }
 
 test "a ring inside another is a hole" {
-  outline = Outline.of_rings([square(2.0), square(1.0)])
-  expect picture(outline, Placement { x: 2.0, y: 2.0 }, 4, 4) == "#### #..# #..# ####"
+  outline = Outline.of_rings([square_ring(2.0), square_ring(1.0)])
+  expect footprint_picture(outline, Placement { x: 2.0, y: 2.0 }, 4, 4) == "#### #..# #..# ####"
 }
 
 test "each of several nested rings flips inside and outside, in any order" (seed: u32) {
-  var rng = random.new(seed), rings = List.filled_by(5, i => square(F64(i + 1)))
+  var rng = random.new(seed), rings = List.filled_by(5, i => square_ring(F64(i + 1)))
   rng.shuffle(edit rings)
-  expect picture(Outline.of_rings(rings), Placement { x: 5.0, y: 0.5 }, 10, 1) == "#.#.##.#.#"
+  expect footprint_picture(Outline.of_rings(rings), Placement { x: 5.0, y: 0.5 }, 10, 1)
+    == "#.#.##.#.#"
 }
 
 test "rings that enclose nothing don't affect the others" {
   nothing: List<List<(F64, F64)>> = [[], [(0.5, 0.5)], [(-3.0, -3.0), (3.0, 3.0)]]
-  outline = Outline.of_rings(each(nothing + [square(1.0)], [square(1.0)] + nothing))
-  expect picture(outline, Placement { x: 1.0, y: 1.0 }, 3, 3) == "##. ##. ..."
+  outline = Outline.of_rings(each(nothing + [square_ring(1.0)], [square_ring(1.0)] + nothing))
+  expect footprint_picture(outline, Placement { x: 1.0, y: 1.0 }, 3, 3) == "##. ##. ..."
 }
 
 test "the reach is the distance to the farthest corner of any ring" {
-  var rings = List.filled(4, square(1.0))
+  var rings = List.filled(4, square_ring(1.0))
   rings[each(0..4)][each(0..4)] = each((3.0, 4.0), (-4.0, 3.0), (0.0, -5.0), (-5.0, 0.0))
   expect Outline.of_rings(rings).reach == 5.0
 }
@@ -48,14 +38,14 @@ test "the reach is the distance to the farthest corner of any ring" {
 test "a positive angle turns a shape clockwise" {
   pointing_right = Outline.polygon([(0.0, -0.2), (1.0, -0.2), (1.0, 0.2), (0.0, 0.2)])
   placement = Placement { x: 1.5, y: 1.0, size: 2.0, angle: pi / 2.0 }
-  expect picture(pointing_right, placement, 3, 3) == "... .#. .#."
+  expect footprint_picture(pointing_right, placement, 3, 3) == "... .#. .#."
 }
 
 test "a shape centered outside the window is cut to it" {
-  outline = Outline.polygon(square(1.0))
-  expect picture(outline, Placement { x: -1.0, y: 4.0, size: 3.0 }, 3, 3) == "... ##. ##."
-  expect picture(outline, Placement { x: 1e11, y: -1e11, size: 7e11 }, 2, 2) == "## ##"
-  expect picture(outline, Placement { x: each(-1e308, 1e308), y: 1.0 }, 2, 2) == ".. .."
+  outline = Outline.polygon(square_ring(1.0))
+  expect footprint_picture(outline, Placement { x: -1.0, y: 4.0, size: 3.0 }, 3, 3) == "... ##. ##."
+  expect footprint_picture(outline, Placement { x: 1e11, y: -1e11, size: 7e11 }, 2, 2) == "## ##"
+  expect footprint_picture(outline, Placement { x: each(-1e308, 1e308), y: 1.0 }, 2, 2) == ".. .."
 }
 
 test "an outline with no area is refused" {
@@ -64,7 +54,7 @@ test "an outline with no area is refused" {
   expect Outline.polygon([(0.0, 0.0), (1.0, 1.0)]) fails :no_area
   expect Outline.polygon([(0.1, 0.3), (0.2, 0.6), (0.7, 2.1)]) fails :no_area
   expect Outline.polygon([(0.0, 0.3), (1.0, 0.30000001), (3.0, 0.30000003)]) fails :no_area
-  expect Outline.of_rings([square(1.0), square(1.0)]) fails :no_area
+  expect Outline.of_rings([square_ring(1.0), square_ring(1.0)]) fails :no_area
 }
 
 // The way back has an extra corner halfway along each side.
@@ -77,7 +67,7 @@ test "a long zigzag that's traced out and back is refused" {
 test "a bow tie, a sliver and an outline in odd units all have area" {
   expect Outline.polygon([(-1.0, -1.0), (1.0, -1.0), (-1.0, 1.0), (1.0, 1.0)]) succeeds
   expect Outline.polygon([(0.0, 0.0), (1.0, 1.0), (1.0, 1.000001)]) succeeds
-  expect Outline.polygon(square(each(1e-300, 1e300))) succeeds
+  expect Outline.polygon(square_ring(each(1e-300, 1e300))) succeeds
 }
 
 // A regular pentagon's diagonals cross at the golden section.
@@ -118,7 +108,7 @@ test "a circle in a map's coordinates has area, however finely it's drawn" {
 test "numbers that aren't finite are refused" {
   bad = each(F64.nan(), F64.infinity(), -F64.infinity())
   expect Outline.polygon([(0.0, 0.0), (1.0, 0.0), (bad, 1.0)]) fails :bad_point
-  expect Outline.of_rings([square(1.0), square(2.0), [(1.0, bad)]]) fails :bad_point
+  expect Outline.of_rings([square_ring(1.0), square_ring(2.0), [(1.0, bad)]]) fails :bad_point
 
   placement = each(
     Placement { ..origin, x: bad },
@@ -127,21 +117,21 @@ test "numbers that aren't finite are refused" {
     Placement { ..origin, angle: bad },
   )
 
-  expect picture(Outline.polygon(square(1.0)), placement, 1, 1) fails :bad_placement
+  expect footprint_picture(Outline.polygon(square_ring(1.0)), placement, 1, 1) fails :bad_placement
 }
 
 test "a size has to be positive, and within reach" {
   placement = Placement { ..origin, size: each(0.0, -1.0, 1e12) }
-  expect picture(Outline.polygon(square(1.0)), placement, 1, 1) fails :bad_placement
+  expect footprint_picture(Outline.polygon(square_ring(1.0)), placement, 1, 1) fails :bad_placement
 }
 
 test "a shape may reach 10^12 pixels, and no more" {
   triangle = Outline.polygon([(4.0, 0.0), (-1.0, 1.0), (-1.0, -1.0)])
   (outline, size) = each((Outline.disc(), 1e12), (triangle, 2.5e11))
-  expect picture(outline, Placement { ..origin, size }, 2, 1) == "##"
+  expect footprint_picture(outline, Placement { ..origin, size }, 2, 1) == "##"
 
   too_large = Placement { ..origin, size: size.nextafter(F64.infinity()) }
-  expect picture(outline, too_large, 2, 1) fails :bad_placement
+  expect footprint_picture(outline, too_large, 2, 1) fails :bad_placement
 }
 
 test "a window has from 1 to 2^32 - 1 pixels" {
@@ -201,7 +191,7 @@ test "a turned and scaled rectangle has the pixels that lie within its sides" (s
 
 test "a disc's size is its radius" {
   placement = Placement { x: 2.5, y: 2.5, size: 2.4 }
-  expect picture(Outline.disc(), placement, 5, 5) == ".###. ##### ##### ##### .###."
+  expect footprint_picture(Outline.disc(), placement, 5, 5) == ".###. ##### ##### ##### .###."
 }
 
 test "a disc has the pixels whose centers are within its radius" (seed: u32) {
@@ -214,7 +204,9 @@ test "a disc has the pixels whose centers are within its radius" (seed: u32) {
 
 // Twelve centers are exactly on this rim.
 test "a center on a disc's rim is outside it, all the way around" {
-  rows = picture(Outline.disc(), Placement { x: 5.5, y: 5.5, size: 5.0 }, 11, 11).split(' ').list()
+  rows = footprint_picture(Outline.disc(), Placement { x: 5.5, y: 5.5, size: 5.0 }, 11, 11)
+    .split(' ')
+    .list()
   expect rows == [
     "...........",
     "...#####...",

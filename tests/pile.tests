@@ -2,18 +2,8 @@ import math { tau }
 import random
 
 import fallen { Cover, Outcome, Outline, Pile, Placement, Window, Wrap }
-import ./pictures { draw, pixels_of, pixels_where }
-
-pub const origin = Placement { x: 0.0, y: 0.0 }
-
-pub fn box(left: Int, top: Int, right: Int, bottom: Int) -> Outline {
-  corners = [(left, top), (right, top), (right, bottom), (left, bottom)]
-  Outline.polygon(corners.map(((x, y)) => (F64(x), F64(y))))
-}
-
-pub fn picture(pile: Pile<Text>) -> Text {
-  draw(pile.window(), (x, y) => pile.owner(x, y).map(i => pile.layers[i].payload) else ".")
-}
+import ./helpers/pictures { picture, pixels_of, pixels_where }
+import ./helpers/shapes { box, origin }
 
 test "a new shape goes beneath the others" {
   var pile = Pile<Text>(Window(4, 3))

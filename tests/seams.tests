@@ -3,9 +3,9 @@
 import random
 
 import fallen { Kind, Outline, Pile, Sizes, Window, Wrap }
-import ./chance { is_likely }
-import ./copies { Shape, random_shape }
-import ./pictures { pixels_where }
+import ./helpers/chance { is_likely }
+import ./helpers/pictures { pixels_where }
+import ./models/copies { Shape, random_shape }
 
 fn pile_of(shapes: [Shape], window: Window, wrap: Wrap) -> Pile<Int> {
   var pile = Pile<Int>(window, wrap)

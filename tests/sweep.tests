@@ -3,9 +3,10 @@
 import random
 
 import fallen { Cover, Kind, Outline, Pile, Placement, Sizes, Span, Window, Wrap }
-import ./copies { random_shape }
-import ./pictures { pixels_of, pixels_where }
-import ./pile { box, connected_pieces, origin, paint, picture }
+import ./helpers/pictures { picture, pixels_of, pixels_where }
+import ./helpers/shapes { box, box_ring, origin }
+import ./models/copies { random_shape }
+import ./pile { connected_pieces, paint }
 
 // Each box is given by its left, top, right and bottom, and they're named from "a" on.
 fn boxes(sides: [(Int, Int, Int, Int)], wrap: Wrap = :neither) -> Pile<Text> {
@@ -99,11 +100,7 @@ test "fragments that a speck parted are joined over a wrapping edge" {
 }
 
 test "a layer that shows around a frame and through its hole is whole once the frame is swept out" {
-  frame = Outline.of_rings([
-    [(1.0, 1.0), (5.0, 1.0), (5.0, 5.0), (1.0, 5.0)],
-    [(2.0, 2.0), (4.0, 2.0), (4.0, 4.0), (2.0, 4.0)],
-  ])
-
+  frame = Outline.of_rings([box_ring(1.0, 1.0, 5.0, 5.0), box_ring(2.0, 2.0, 4.0, 4.0)])
   var pile = Pile<Text>(Window(6, 6))
   pile.place(frame, origin, "frame")
   pile.place(box(0, 0, 6, 6), origin, "box")

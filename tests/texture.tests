@@ -3,8 +3,8 @@
 import random
 
 import fallen { Kind, Outline, Pile, Placement, Point, Sizes, Window, Wrap }
-import ./copies { random_shape }
-import ./pile { box, origin }
+import ./helpers/shapes { box, origin }
+import ./models/copies { random_shape }
 
 test "a pixel's place comes from the highest and then leftmost copy that's over it" (seed: u32) {
   var rng = random.new(seed)

@@ -3,23 +3,11 @@
 import random
 
 import fallen { Cover, Kind, Outline, Pile, Placement, Point, Sizes, Window, Wrap }
-import ./pictures { draw, pixels_of }
+import ./helpers/pictures { picture, pixels_of }
+import ./helpers/shapes { box, box_ring, origin }
 
 const window = Window(8, 6)
-const origin = Placement { x: 0.0, y: 0.0 }
 const middle = Placement { x: 4.0, y: 3.0 }
-
-fn ring(left: F64, top: F64, right: F64, bottom: F64) -> List<(F64, F64)> {
-  [(left, top), (right, top), (right, bottom), (left, bottom)]
-}
-
-fn box(half_width: F64, half_height: F64) -> Outline {
-  Outline.polygon(ring(-half_width, -half_height, half_width, half_height))
-}
-
-fn picture(pile: Pile<Text>) -> Text {
-  draw(pile.window(), (x, y) => pile.owner(x, y).map(i => pile.layers[i].payload) else ".")
-}
 
 // Lists each fragment's pixels as (x, y).
 fn pieces(pile: Pile<Text>, index: Int) -> List<List<(Int, Int)>> {
@@ -28,7 +16,7 @@ fn pieces(pile: Pile<Text>, index: Int) -> List<List<(Int, Int)>> {
 
 fn square_on_corner(wrap: Wrap) -> Pile<Text> {
   var pile = Pile<Text>(window, wrap)
-  pile.place(box(1.0, 1.0), origin, "a")
+  pile.place(box(-1, -1, 1, 1), origin, "a")
   pile
 }
 
@@ -55,10 +43,10 @@ test "a pixel beyond an edge has an owner only if that edge wraps" {
 
 test "a shape that's centered far away is one layer, with its placement as given and one cover" {
   var pile = square_on_corner(:both)
-  expect pile.place(box(1.0, 1.0), Placement { x: 8e15, y: -6e15 }, "b") == :hidden
+  expect pile.place(box(-1, -1, 1, 1), Placement { x: 8e15, y: -6e15 }, "b") == :hidden
 
   placement = Placement { x: 8.0, y: 6.0, size: 2.0 }
-  expect pile.place(box(1.0, 1.0), placement, "c") == :kept(1)
+  expect pile.place(box(-1, -1, 1, 1), placement, "c") == :kept(1)
   expect pile.layers[1].placement == placement
   expect pieces(pile, 1).map(piece => piece.size) == [12]
   expect pile.covers() == [Cover { above: 0, below: 1, area: 4 }]
@@ -67,14 +55,14 @@ test "a shape that's centered far away is one layer, with its placement as given
 
 fn bar_under_post(wrap: Wrap) -> Pile<Text> {
   var pile = Pile<Text>(window, wrap)
-  pile.place(box(1.0, 3.0), middle, "|")
-  pile.place(box(5.0, 1.0), middle, "-")
+  pile.place(box(-1, -3, 1, 3), middle, "|")
+  pile.place(box(-5, -1, 5, 1), middle, "-")
   pile
 }
 
 test "a bar that overlaps its own copies has no hole, and doesn't cover itself" {
   pile = bar_under_post(:across)
-  expect pixels_of(box(5.0, 1.0).footprint(middle, window, :across))
+  expect pixels_of(box(-5, -1, 5, 1).footprint(middle, window, :across))
     == List.filled_by(16, i => (2 + i / 8, i % 8))
   expect picture(pile) == "...||... ...||... ---||--- ---||--- ...||... ...||..."
   expect pile.layers[1].fragments.size == 1
@@ -100,7 +88,7 @@ test "a pixel's place on a slanted bar comes from the highest copy that's over i
 }
 
 test "an outline that's drawn off center comes in over the other edge, if it's within reach" {
-  outline = Outline.polygon(ring(5.0, -1.0, 7.0, 1.0))
+  outline = box(5, -1, 7, 1)
   var pile = Pile<Text>(window, :across), tile = Pile<Text>(window, :both)
   pile.place(outline, middle, "a")
   expect pieces(pile, 0) == [[(1, 2), (2, 2), (1, 3), (2, 3)]]
@@ -132,6 +120,10 @@ test "what reaches too far is refused, and changes nothing" {
 
 test "pixels that meet only at the tile's corner are in different fragments" {
   var pile = Pile<Text>(window, :both)
-  pile.place(Outline.of_rings([ring(-1.0, -1.0, 0.0, 0.0), ring(0.0, 0.0, 1.0, 1.0)]), origin, "a")
+  pile.place(
+    Outline.of_rings([box_ring(-1.0, -1.0, 0.0, 0.0), box_ring(0.0, 0.0, 1.0, 1.0)]),
+    origin,
+    "a",
+  )
   expect pieces(pile, 0) == [[(0, 0)], [(7, 5)]]
 }

@@ -4,8 +4,8 @@ import math { tau }
 import random
 
 import fallen { Outline, Placement, Problem, Window, Wrap }
-import ./copies { random_shape }
-import ./pictures { pixels_of, pixels_where }
+import ./helpers/pictures { pixels_of, pixels_where }
+import ./models/copies { random_shape }
 
 const window = Window(8, 6)
 
