@@ -4,6 +4,7 @@ import random
 import fallen { Cover, Outcome, Outline, Pile, Placement, Window, Wrap }
 import ./helpers/pictures { picture, pixels_of, pixels_where }
 import ./helpers/shapes { box, origin }
+import ./models/painter { connected_pieces, expect_as_painted, paint }
 
 test "a new shape goes beneath the others" {
   var pile = Pile<Text>(Window(4, 3))
@@ -101,35 +102,14 @@ fn random_scene(seed: u32, wrap: Wrap) -> Scene {
   scene
 }
 
-// The model paints every shape in full, from the bottom up, and returns the one on top of each
-// pixel.
-pub fn paint(footprints: [List<(Int, Int)>]) -> Map<(Int, Int), Int> {
-  var canvas = Map<(Int, Int), Int>()
-  for number, footprint in reverse footprints {
-    for pixel in footprint { canvas[pixel] = number }
-  }
-
-  canvas
-}
-
-test "each pixel belongs to the shape that a painter would put there last" (seed: u32) {
+test "a pile's owners, fragments and covers are those that a painter would leave" (seed: u32) {
   Scene { pile, footprints, .. } = random_scene(seed, each(Wrap.all))
-  canvas = paint(footprints)
-  window = pile.window()
-  owners = pile.owners()
-  expect owners.size == window.area()
-  for (y, x) in pixels_where(window, (_, _) => true) {
-    expect pile.owner(x, y).map(i => pile.layers[i].payload) == canvas.get((y, x))
-    expect owners[y * window.width + x] == pile.owner(x, y)
-  }
-
-  expect pile.covered_area() == canvas.size
-  expect pixels_of(pile.uncovered()) == pixels_where(window, (x, y) => not canvas.has((y, x)))
+  expect_as_painted(pile, paint(footprints))
 }
 
 test "a shape is kept exactly if a painter would leave some of it showing" (seed: u32) {
   Scene { pile, footprints, outcomes } = random_scene(seed, each(Wrap.all))
-  showing = Set.of(paint(footprints).values()).keys().sorted()
+  showing = paint(footprints).showing
   expect pile.layers.map(layer => layer.payload) == showing
   for number, outcome in outcomes {
     expect outcome == match showing.find(number) {
@@ -140,64 +120,6 @@ test "a shape is kept exactly if a painter would leave some of it showing" (seed
 
   expect pile.hidden_count == outcomes.count(outcome => outcome is :hidden)
   expect pile.missed_count == outcomes.count(outcome => outcome is :missed)
-}
-
-test "the covers count the pixels of each layer that a painter would paint over" (seed: u32) {
-  Scene { pile, footprints, .. } = random_scene(seed, each(Wrap.all))
-  canvas = paint(footprints)
-  var expected = List<Cover>()
-  for below, lower in pile.layers {
-    for above, upper in pile.layers {
-      area = footprints[lower.payload].count(pixel => canvas.get(pixel) == upper.payload)
-      if above != below and area > 0 {
-        expected.push(Cover { above: u32(above), below: u32(below), area })
-      }
-    }
-
-    hidden_area = lower.covered_by.sum(cover => cover.area)
-    expect lower.visible_area() + hidden_area == footprints[lower.payload].size
-  }
-
-  expect pile.covers() == expected
-  expect expected.all(cover => cover.above < cover.below)
-}
-
-// The model floods outward from each pixel that's in no piece yet.
-pub fn connected_pieces(
-  pixels: [(Int, Int)],
-  window: Window,
-  wrap: Wrap,
-) -> List<List<(Int, Int)>> {
-  var left = Set.of(pixels), pieces = List<List<(Int, Int)>>()
-  for first in pixels {
-    var piece = List<(Int, Int)>(), waiting: List<(Int, Int)> = [first]
-    while waiting.pop() is some((y, x)) {
-      if not left.swap_remove((y, x)) { continue }
-      piece.push((y, x))
-      waiting.extend([(y - 1, x), (y + 1, x), (y, x - 1), (y, x + 1)])
-      if wrap is :across | :both and (x == 0 or x == window.width - 1) {
-        waiting.push((y, window.width - 1 - x))
-      }
-
-      if wrap is :down | :both and (y == 0 or y == window.height - 1) {
-        waiting.push((window.height - 1 - y, x))
-      }
-    }
-
-    if not piece.is_empty() { pieces.push(piece.sorted()) }
-  }
-
-  pieces
-}
-
-test "a layer's fragments are the connected pieces of the pixels that it owns" (seed: u32) {
-  pile = random_scene(seed, each(Wrap.all)).pile
-  for index, layer in pile.layers {
-    owned = pixels_where(pile.window(), (x, y) => pile.owner(x, y) == u32(index))
-    expect layer.fragments.map(fragment => pixels_of(fragment.spans))
-      == connected_pieces(owned, pile.window(), pile.wrap)
-    expect layer.visible_area() == owned.size
-  }
 }
 
 test "a sheet under scattered specks splits into the pieces of their maze" (seed: u32) {

@@ -3,10 +3,10 @@
 import random
 
 import fallen { Cover, Kind, Outline, Pile, Placement, Sizes, Span, Window, Wrap }
-import ./helpers/pictures { picture, pixels_of, pixels_where }
+import ./helpers/pictures { picture, pixels_of }
 import ./helpers/shapes { box, box_ring, origin }
 import ./models/copies { random_shape }
-import ./pile { connected_pieces, paint }
+import ./models/painter { Painting, expect_as_painted, paint }
 
 // Each box is given by its left, top, right and bottom, and they're named from "a" on.
 fn boxes(sides: [(Int, Int, Int, Int)], wrap: Wrap = :neither) -> Pile<Text> {
@@ -127,37 +127,15 @@ fn shapes_of(pile: Pile<Int>) -> List<(Int, Outline, Placement)> {
   pile.layers.map(layer => (layer.payload, layer.outline, layer.placement))
 }
 
-fn footprints_of(pile: Pile<Int>) -> List<List<(Int, Int)>> {
-  pile.layers.map(layer => {
+fn paint_layers(pile: Pile<Int>) -> Painting {
+  paint(pile.layers.map(layer => {
     pixels_of(layer.outline.footprint(layer.placement, pile.window(), pile.wrap))
-  })
-}
-
-// Compares all that a pile says of its pixels with what a painter makes of its layers.
-fn expect_as_painted(pile: Pile<Int>) {
-  (window, footprints) = (pile.window(), footprints_of(pile))
-  canvas = paint(footprints)
-  expect pile.owners()
-    == pixels_where(window, (_, _) => true).map(p => canvas.get(p).map(i => u32(i)))
-  expect pile.covered_area() == canvas.size
-  expect pixels_of(pile.uncovered()) == pixels_where(window, (x, y) => not canvas.has((y, x)))
-  for below, layer in pile.layers {
-    shown = footprints[below].filter(pixel => canvas.get(pixel) == below)
-    expect layer.fragments.map(fragment => pixels_of(fragment.spans))
-      == connected_pieces(shown, window, pile.wrap)
-
-    covers = List.filled_by(below, above => {
-      area = footprints[below].count(pixel => canvas.get(pixel) == above)
-      Cover { above: u32(above), below: u32(below), area }
-    })
-
-    expect layer.covered_by == covers.filter(cover => cover.area > 0)
-  }
+  }))
 }
 
 fn expect_sweep(edit pile: Pile<Int>, least: Int) {
   before = copy pile
-  canvas = paint(footprints_of(before))
+  canvas = paint_layers(before).canvas
   staying = List
     .filled_by(before.layers.size, i => i)
     .filter(i => canvas.count((_, owner) => owner == i) >= least)
@@ -195,6 +173,6 @@ test "a pile matches a painter's however it's placed on, covered and swept" (see
       }
     }
 
-    expect_as_painted(pile)
+    expect_as_painted(pile, paint_layers(pile))
   }
 }
