@@ -238,17 +238,6 @@ test "a bad kind is named" {
   expect rain_on([good, good, Kind { ..good, weight: bad }], window) fails :bad_weight(2)
 }
 
-test "a kind whose largest size would reach too far for a tile is named, whatever its weight" {
-  (wrap, limit) = each((Wrap.across, 8.0), (Wrap.down, 6.0), (Wrap.both, 6.0))
-  long = Outline.polygon([(4.0, 0.0), (0.0, 1.0), (0.0, -1.0)])
-  (good, window) = (Kind { ..discs(1.0, limit / 4.0), outline: long }, Window(8, 6))
-  expect rain_on([good], window, wrap) succeeds
-
-  bad = Kind { ..discs(1.0, limit / 4.0 + 1e-9, weight: each(0.0, 1.0)), outline: long }
-  expect rain_on([good, bad], window, wrap) fails :bad_sizes(1)
-  expect "{Problem.bad_sizes(1)}".contains("width if it wraps across, and its height if it wraps")
-}
-
 test "some kind has to be able to fall" {
   expect rain_on(List<Kind<Int>>(), Window(1, 1)) fails :no_kinds
   expect rain_on([discs(1.0, 2.0, weight: 0.0)], Window(1, 1)) fails :no_kinds

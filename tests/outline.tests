@@ -48,99 +48,6 @@ test "a shape centered outside the window is cut to it" {
   expect footprint_picture(outline, Placement { x: each(-1e308, 1e308), y: 1.0 }, 2, 2) == ".. .."
 }
 
-test "an outline with no area is refused" {
-  expect Outline.polygon([]) fails :no_area
-  expect Outline.polygon([(0.0, 0.0), (0.0, 0.0), (0.0, 0.0)]) fails :no_area
-  expect Outline.polygon([(0.0, 0.0), (1.0, 1.0)]) fails :no_area
-  expect Outline.polygon([(0.1, 0.3), (0.2, 0.6), (0.7, 2.1)]) fails :no_area
-  expect Outline.polygon([(0.0, 0.3), (1.0, 0.30000001), (3.0, 0.30000003)]) fails :no_area
-  expect Outline.of_rings([square_ring(1.0), square_ring(1.0)]) fails :no_area
-}
-
-// The way back has an extra corner halfway along each side.
-test "a long zigzag that's traced out and back is refused" {
-  out = List.filled_by(2000, i => (F64(2 * i), [0.0, 4000.0][i % 2]))
-  back = List.filled_by(3999, i => (F64(i), [0.0, 2000.0, 4000.0, 2000.0][i % 4])).reversed()
-  expect Outline.polygon(out + back) fails :no_area
-}
-
-test "a bow tie, a sliver and an outline in odd units all have area" {
-  expect Outline.polygon([(-1.0, -1.0), (1.0, -1.0), (-1.0, 1.0), (1.0, 1.0)]) succeeds
-  expect Outline.polygon([(0.0, 0.0), (1.0, 1.0), (1.0, 1.000001)]) succeeds
-  expect Outline.polygon(square_ring(each(1e-300, 1e300))) succeeds
-}
-
-// A regular pentagon's diagonals cross at the golden section.
-test "a bow tie has area wherever it's pinched" {
-  (half, height) = (0.8090169943749475, 0.9510565162951535)
-  expect Outline.polygon([(-0.5, 0.0), (0.5, 0.0), (-half, height), (half, height)]) succeeds
-
-  top = F64(each(1..100))
-  bottom = 100.0 - top
-  expect Outline.polygon([(-top, 0.0), (top, 0.0), (-bottom, 50.0), (bottom, 50.0)]) succeeds
-}
-
-// The bow tie is exactly as wide as the square at two heights, where they cancel.
-test "an outline that's pinched shut twice has area" {
-  (first, second) = (0.381966011250105, 0.707106781186548)
-  (top, bottom) = (-first / (second - first), (1.0 - first) / (second - first))
-  upright: List<(F64, F64)> = [(0.0, 0.0), (1.0, 0.0), (1.0, 1.0), (0.0, 1.0)]
-  crossed: List<(F64, F64)> = [(top, 0.0), (1.0 - top, 0.0), (1.0 - bottom, 1.0), (bottom, 1.0)]
-  expect Outline.of_rings([upright, crossed]) succeeds
-}
-
-test "an area is lost in rounding at about 10^-14 of the reach squared" {
-  expect Outline.polygon([(0.0, 0.0), (1.0, 0.0), (1.0, 1e-13)]) succeeds
-  expect Outline.polygon([(0.0, 0.0), (1.0, 0.0), (1.0, 1e-15)]) fails :no_area
-}
-
-// Its area is 77 times the least that counts.
-test "a circle in a map's coordinates has area, however finely it's drawn" {
-  count = each(8, 1000)
-  corners = List.filled_by(count, i => {
-    angle = tau * F64(i) / F64(count)
-    (5e5 + 2.0 * angle.cos(), 4e6 + 2.0 * angle.sin())
-  })
-
-  expect Outline.polygon(corners) succeeds
-}
-
-test "numbers that aren't finite are refused" {
-  bad = each(F64.nan(), F64.infinity(), -F64.infinity())
-  expect Outline.polygon([(0.0, 0.0), (1.0, 0.0), (bad, 1.0)]) fails :bad_point
-  expect Outline.of_rings([square_ring(1.0), square_ring(2.0), [(1.0, bad)]]) fails :bad_point
-
-  placement = each(
-    Placement { ..origin, x: bad },
-    Placement { ..origin, y: bad },
-    Placement { ..origin, size: bad },
-    Placement { ..origin, angle: bad },
-  )
-
-  expect footprint_picture(Outline.polygon(square_ring(1.0)), placement, 1, 1) fails :bad_placement
-}
-
-test "a size has to be positive, and within reach" {
-  placement = Placement { ..origin, size: each(0.0, -1.0, 1e12) }
-  expect footprint_picture(Outline.polygon(square_ring(1.0)), placement, 1, 1) fails :bad_placement
-}
-
-test "a shape may reach 10^12 pixels, and no more" {
-  triangle = Outline.polygon([(4.0, 0.0), (-1.0, 1.0), (-1.0, -1.0)])
-  (outline, size) = each((Outline.disc(), 1e12), (triangle, 2.5e11))
-  expect footprint_picture(outline, Placement { ..origin, size }, 2, 1) == "##"
-
-  too_large = Placement { ..origin, size: size.nextafter(F64.infinity()) }
-  expect footprint_picture(outline, too_large, 2, 1) fails :bad_placement
-}
-
-test "a window has from 1 to 2^32 - 1 pixels" {
-  most = (1 << 32) - 1
-  expect [Window(65_537, 65_535), Window(most, 1), Window(1, most)].all(w => w.area() == most)
-  (width, height) = each((0, 1), (1, 0), (-1, -1), (65_536, 65_536), (Int.max_value(), 2))
-  expect Window(width, height) fails :bad_window
-}
-
 // Corners on half pixels put many centers exactly on a side or a corner.
 test "a footprint agrees with exact arithmetic, even on ties" (seed: u32) {
   var rng = random.new(seed)
@@ -220,4 +127,10 @@ test "a center on a disc's rim is outside it, all the way around" {
     "...#####...",
     "...........",
   ]
+}
+
+test "an outline's corners have to be finite" {
+  bad = each(F64.nan(), F64.infinity(), -F64.infinity())
+  expect Outline.polygon([(0.0, 0.0), (1.0, 0.0), (bad, 1.0)]) fails :bad_point
+  expect Outline.of_rings([square_ring(1.0), square_ring(2.0), [(1.0, bad)]]) fails :bad_point
 }

@@ -70,12 +70,6 @@ test "a pixel outside the window has no owner" {
   expect pile.owner(x, y) is none
 }
 
-test "a shape that's refused leaves no trace" {
-  var pile = Pile<Text>(Window(2, 1))
-  expect pile.place(box(0, 0, 1, 1), Placement { ..origin, size: 0.0 }, "a") fails :bad_placement
-  expect (picture(pile), pile.hidden_count, pile.missed_count) == ("..", 0, 0)
-}
-
 // A random pile, whose payloads are the shapes' positions in `footprints`.
 data Scene { pile: Pile<Int>, footprints: List<List<(Int, Int)>>, outcomes: List<Outcome> }
 

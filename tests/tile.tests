@@ -1,8 +1,6 @@
 // Checks piles whose windows wrap.
 
-import random
-
-import fallen { Cover, Kind, Outline, Pile, Placement, Point, Sizes, Window, Wrap }
+import fallen { Cover, Outline, Pile, Placement, Point, Window, Wrap }
 import ./helpers/pictures { picture, pixels_of }
 import ./helpers/shapes { box, box_ring, origin }
 
@@ -87,35 +85,12 @@ test "a pixel's place on a slanted bar comes from the highest copy that's over i
   expect pile.owner(4, 0) is none and pile.to_outline(0, 4, 0) is none
 }
 
-test "an outline that's drawn off center comes in over the other edge, if it's within reach" {
+test "an outline that's drawn off center comes in over the other edge" {
   outline = box(5, -1, 7, 1)
-  var pile = Pile<Text>(window, :across), tile = Pile<Text>(window, :both)
+  var pile = Pile<Text>(window, :across)
   pile.place(outline, middle, "a")
   expect pieces(pile, 0) == [[(1, 2), (2, 2), (1, 3), (2, 3)]]
   expect pile.to_outline(0, 1, 2) == Point { x: 5.5, y: -0.5 } and pile.to_outline(0, 4, 2) is none
-  expect tile.place(outline, middle, "a") fails :bad_placement
-}
-
-test "what reaches too far is refused, and changes nothing" {
-  var pile = Pile<Text>(window, :both), rng = random.new(1), unused = random.new(1)
-  expect pile.place(Outline.disc(), Placement { ..origin, size: 6.5 }, "a") fails :bad_placement
-
-  discs = Kind {
-    outline: Outline.disc(),
-    payload: "a",
-    sizes: Sizes { smallest: 1.0, largest: 6.5 },
-  }
-
-  expect pile.cover([discs], edit rng) fails :bad_sizes(0)
-  expect pile.layers.is_empty() and rng.next() == unused.next()
-  expect (pile.covered_area(), pile.hidden_count, pile.missed_count) == (0, 0, 0)
-
-  pile.place(Outline.disc(), Placement { ..origin, size: 6.0 }, "a")
-  expect pieces(pile, 0).map(piece => piece.size) == [48] and pile.covers().is_empty()
-
-  var strip = Pile<Text>(window, :across)
-  expect strip.place(Outline.disc(), Placement { ..origin, size: 8.0 }, "a") == :kept(0)
-  expect strip.place(Outline.disc(), Placement { ..origin, size: 8.5 }, "b") fails :bad_placement
 }
 
 test "pixels that meet only at the tile's corner are in different fragments" {

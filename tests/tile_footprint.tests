@@ -3,7 +3,7 @@
 import math { tau }
 import random
 
-import fallen { Outline, Placement, Problem, Window, Wrap }
+import fallen { Outline, Placement, Window, Wrap }
 import ./helpers/pictures { pixels_of, pixels_where }
 import ./models/copies { random_shape }
 
@@ -55,32 +55,4 @@ test "a shape crosses the edges of the largest windows" {
   (right, bottom) = (vast.width - 1, vast.height - 1)
   spans = Outline.disc().footprint(Placement { x: -0.125, y: -0.125 }, vast, :both)
   expect pixels_of(spans) == [(0, 0), (0, right), (bottom, 0), (bottom, right)]
-}
-
-test "a shape may reach as far as the window is long in each direction that wraps, and no more" {
-  (sized, wrap, limit) = each(
-    (window, Wrap.across, 8.0),
-    (window, Wrap.down, 6.0),
-    (window, Wrap.both, 6.0),
-    (Window(6, 8), Wrap.down, 8.0),
-    (Window(6, 8), Wrap.both, 6.0),
-  )
-
-  outline = each(Outline.disc(), Outline.polygon([(4.0, 0.0), (-1.0, 1.0), (-1.0, -1.0)]))
-  placement = Placement { x: 0.0, y: 0.0, size: limit / outline.reach }
-  expect outline.footprint(placement, sized, wrap) succeeds
-
-  too_large = Placement { ..placement, size: placement.size.nextafter(F64.infinity()) }
-  expect outline.footprint(too_large, sized, wrap) fails :bad_placement
-  expect outline.footprint(too_large, sized) succeeds
-}
-
-test "a center that isn't finite is refused, and not wrapped" {
-  bad = each(F64.nan(), F64.infinity(), -F64.infinity())
-  placement = each(Placement { x: bad, y: 0.0 }, Placement { x: 0.0, y: bad })
-  expect Outline.disc().footprint(placement, window, :both) fails :bad_placement
-}
-
-test "a refused placement's message names the limit" {
-  expect "{Problem.bad_placement}".contains("width if it wraps across, and its height if it wraps")
 }

@@ -1,10 +1,67 @@
-// Checks which outlines are refused, on outlines whose area is known from how they're built.
+// Checks that an outline is refused exactly if it has no area, or its area is lost in rounding.
 
 import math { tau }
 import random { Rng }
 
 import fallen { Outline }
-import ./helpers/shapes { box_ring }
+import ./helpers/shapes { box_ring, square_ring }
+
+test "an outline with no area is refused" {
+  expect Outline.polygon([]) fails :no_area
+  expect Outline.polygon([(0.0, 0.0), (0.0, 0.0), (0.0, 0.0)]) fails :no_area
+  expect Outline.polygon([(0.0, 0.0), (1.0, 1.0)]) fails :no_area
+  expect Outline.polygon([(0.1, 0.3), (0.2, 0.6), (0.7, 2.1)]) fails :no_area
+  expect Outline.polygon([(0.0, 0.3), (1.0, 0.30000001), (3.0, 0.30000003)]) fails :no_area
+  expect Outline.of_rings([square_ring(1.0), square_ring(1.0)]) fails :no_area
+}
+
+// The way back has an extra corner halfway along each side.
+test "a long zigzag that's traced out and back is refused" {
+  out = List.filled_by(2000, i => (F64(2 * i), [0.0, 4000.0][i % 2]))
+  back = List.filled_by(3999, i => (F64(i), [0.0, 2000.0, 4000.0, 2000.0][i % 4])).reversed()
+  expect Outline.polygon(out + back) fails :no_area
+}
+
+test "a bow tie, a sliver and an outline in odd units all have area" {
+  expect Outline.polygon([(-1.0, -1.0), (1.0, -1.0), (-1.0, 1.0), (1.0, 1.0)]) succeeds
+  expect Outline.polygon([(0.0, 0.0), (1.0, 1.0), (1.0, 1.000001)]) succeeds
+  expect Outline.polygon(square_ring(each(1e-300, 1e300))) succeeds
+}
+
+// A regular pentagon's diagonals cross at the golden section.
+test "a bow tie has area wherever it's pinched" {
+  (half, height) = (0.8090169943749475, 0.9510565162951535)
+  expect Outline.polygon([(-0.5, 0.0), (0.5, 0.0), (-half, height), (half, height)]) succeeds
+
+  top = F64(each(1..100))
+  bottom = 100.0 - top
+  expect Outline.polygon([(-top, 0.0), (top, 0.0), (-bottom, 50.0), (bottom, 50.0)]) succeeds
+}
+
+// The bow tie is exactly as wide as the square at two heights, where they cancel.
+test "an outline that's pinched shut twice has area" {
+  (first, second) = (0.381966011250105, 0.707106781186548)
+  (top, bottom) = (-first / (second - first), (1.0 - first) / (second - first))
+  upright: List<(F64, F64)> = [(0.0, 0.0), (1.0, 0.0), (1.0, 1.0), (0.0, 1.0)]
+  crossed: List<(F64, F64)> = [(top, 0.0), (1.0 - top, 0.0), (1.0 - bottom, 1.0), (bottom, 1.0)]
+  expect Outline.of_rings([upright, crossed]) succeeds
+}
+
+test "an area is lost in rounding at about 10^-14 of the reach squared" {
+  expect Outline.polygon([(0.0, 0.0), (1.0, 0.0), (1.0, 1e-13)]) succeeds
+  expect Outline.polygon([(0.0, 0.0), (1.0, 0.0), (1.0, 1e-15)]) fails :no_area
+}
+
+// Its area is 77 times the least that counts.
+test "a circle in a map's coordinates has area, however finely it's drawn" {
+  count = each(8, 1000)
+  corners = List.filled_by(count, i => {
+    angle = tau * F64(i) / F64(count)
+    (5e5 + 2.0 * angle.cos(), 4e6 + 2.0 * angle.sin())
+  })
+
+  expect Outline.polygon(corners) succeeds
+}
 
 // Returns a ring with the same sides, each cut into `pieces`.
 fn subdivided(ring: [(F64, F64)], pieces: Int) -> List<(F64, F64)> {
