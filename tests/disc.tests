@@ -1,10 +1,48 @@
-// Checks that a disc has none of its rim, and so isn't lopsided.
+// Checks which pixels a disc is over. It has none of its rim, and so isn't lopsided.
 
-import random
+import math { tau }
+import random { Rng }
 
 import fallen { Outline, Pile, Placement, Span, Window, Wrap }
-import ./helpers/pictures { pixels_of }
-import ./helpers/shapes { box_ring, origin }
+import ./helpers/pictures { footprint_picture, pixels_of, pixels_where }
+import ./helpers/steps {
+  center_of, grid, half_pixel, is_within_a_step, point_in_grid, spans_where, stepped,
+  steps_per_pixel, steps_to_pixels,
+}
+import ./models/exact { is_in_disc }
+
+test "a disc's size is its radius" {
+  placement = Placement { x: 2.5, y: 2.5, size: 2.4 }
+  expect footprint_picture(Outline.disc(), placement, 5, 5) == ".###. ##### ##### ##### .###."
+}
+
+test "a disc has the pixels whose centers are within its radius" (seed: u32) {
+  var rng = random.new(seed)
+  (x, y, size) = (20.0 * rng.float() - 4.0, 20.0 * rng.float() - 4.0, 0.1 + 9.0 * rng.float())
+  window = Window(12, 11)
+  expected = pixels_where(window, (i, j) => (F64(i) + 0.5 - x).hypot(F64(j) + 0.5 - y) < size)
+  expect pixels_of(Outline.disc().footprint(Placement { x, y, size }, window)) == expected
+}
+
+// Twelve centers are exactly on this rim.
+test "a center on a disc's rim is outside it, all the way around" {
+  rows = footprint_picture(Outline.disc(), Placement { x: 5.5, y: 5.5, size: 5.0 }, 11, 11)
+    .split(' ')
+    .list()
+  expect rows == [
+    "...........",
+    "...#####...",
+    "..#######..",
+    ".#########.",
+    ".#########.",
+    ".#########.",
+    ".#########.",
+    ".#########.",
+    "..#######..",
+    "...#####...",
+    "...........",
+  ]
+}
 
 test "a disc shows only the pixels whose centers are inside its rim" {
   (y, size, area) = each(
@@ -26,12 +64,6 @@ test "a disc whose rim just touches two centers is missed" {
   expect pile.place(Outline.disc(), Placement { x: 31.0, y: 30.5, size: 0.5 }, 0) == :missed
 }
 
-test "a box still has the centers on its left and top sides" {
-  outline = Outline.polygon(box_ring(0.5, 0.5, 2.5, 2.5))
-  spans = outline.footprint(origin, Window(61, 61))
-  expect pixels_of(spans) == [(0, 0), (0, 1), (1, 0), (1, 1)]
-}
-
 test "a disc that wraps has none of its rim, in its owners or its texture" {
   var pile = Pile<Int>(Window(16, 16), :both)
   pile.place(Outline.disc(), Placement { x: 0.5, y: 0.5, size: 5.0 }, 0)
@@ -39,6 +71,47 @@ test "a disc that wraps has none of its rim, in its owners or its texture" {
   expect pile.owner(4, 2) == 0 and pile.owner(12, 2) == 0
   for (x, y) in [(5, 0), (11, 0), (4, 3), (12, 3)] {
     expect pile.owner(x, y) is none and pile.to_outline(0, x, y) is none
+  }
+}
+
+fn disc_footprint(x: Int, y: Int, radius: Int) -> List<Span> {
+  placement = Placement {
+    x: steps_to_pixels(x),
+    y: steps_to_pixels(y),
+    size: steps_to_pixels(radius),
+  }
+
+  Outline.disc().footprint(placement, grid)
+}
+
+test "every small disc on half pixels agrees with exact arithmetic, even on ties" {
+  radius = half_pixel * each(1..=13)
+  for i in -4..25 {
+    for j in -4..21 {
+      (cx, cy) = (half_pixel * i, half_pixel * j)
+      expect disc_footprint(cx, cy, radius)
+        == spans_where((x, y) => is_in_disc(radius, x - cx, y - cy))
+    }
+  }
+}
+
+// Each offset is 5 units long, so the rim runs exactly through the center of pixel (4, 4).
+test "a disc of any size has none of its rim" {
+  unit = steps_per_pixel * 10.pow(each(0..=11))
+  (dx, dy) = each((5, 0), (4, 3), (3, -4), (0, 5), (0, -5), (-3, 4), (-4, -3), (-5, 0))
+  spans = disc_footprint(center_of(4) - dx * unit, center_of(4) - dy * unit, 5 * unit)
+  expect not pixels_of(spans).has((4, 4))
+}
+
+test "the rim of a disc of any size is right to a thousandth of a pixel" (seed: u32) {
+  var rng = random.new(seed)
+  for digits in 0..=12 {
+    most = steps_per_pixel * 10.pow(digits)
+    radius = rng.between(most / 10, most)
+    (cx, cy) = stepped(point_in_grid(edit rng), radius, tau * rng.float())
+    expect is_within_a_step(disc_footprint(cx, cy, radius), (x, y) => {
+      is_in_disc(radius, x - cx, y - cy)
+    })
   }
 }
 
@@ -59,7 +132,7 @@ test "a disc on whole or half pixels is its own mirror image, both ways" (seed: 
   }
 }
 
-fn length_and_center(edit rng: random.Rng, radius: Int, wraps: Bool) -> (Int, Int) {
+fn length_and_center(edit rng: Rng, radius: Int, wraps: Bool) -> (Int, Int) {
   if wraps {
     return (rng.between(radius.ceil_div(2), radius + 3), rng.between(-99, 99))
   }
@@ -74,7 +147,7 @@ fn placement_in_halves(x: Int, y: Int, radius: Int) -> Placement {
 
 // The far end of a window is where a float has the fewest digits to spare. Each radius is the long
 // side of many right triangles, so its rim runs through many centers.
-test "so is a disc at the far end of the largest window that holds it" {
+test "a disc is its own mirror image at the far end of the largest window that holds it" {
   radius = each(5, 25, 65, 1105, 32_045) * each(1, 2)
   height = radius + 2
   window = Window(((1 << 32) - 1) / height, height)
