@@ -1,14 +1,9 @@
+// Checks when `cover` stops, what it leaves in the pile, and which requests it refuses.
+
 import random
 
 import fallen { Angles, Kind, Outline, Pile, Placement, Sizes, Window }
-
-fn litter() -> List<Kind<Text>> {
-  triangle = Outline.polygon([(1.0, 0.0), (-0.5, 0.8), (-0.5, -0.8)])
-  [
-    Kind { outline: Outline.disc(), payload: "disc", sizes: Sizes { smallest: 0.4, largest: 2.0 } },
-    Kind { outline: triangle, payload: "shard", sizes: Sizes { smallest: 2.0, largest: 6.0 } },
-  ]
-}
+import ./helpers/shapes { litter }
 
 fn covered(seed: Int, coverage: F64) -> Pile<Text> {
   var pile = Pile<Text>(Window(10, 10)), rng = random.new(seed)
@@ -77,6 +72,21 @@ test "covering on after running out of drops ends as one call would" {
   expect pile == at_once
 }
 
+// Callers keep seeds in place of piles, so these numbers mustn't change.
+test "a seed gives the same pile in every version" {
+  shard = Outline.polygon([(1.0, 0.0), (-0.6, 0.7), (-0.4, -0.8)])
+  kinds = [shard, Outline.disc()].map(outline => {
+    Kind { outline, payload: 0, sizes: Sizes { smallest: 0.5, largest: 90.0, falloff: 3.0 } }
+  })
+
+  var pile = Pile<Int>(Window(64, 48)), rng = random.new(7), checksum = 0
+  pile.cover(kinds, edit rng)
+  for owner in pile.owners() { checksum = (31 * checksum + Int(try owner)) % 1_000_000_007 }
+  fragments = pile.layers.sum(layer => layer.fragments.size)
+  expect (pile.layers.size, pile.hidden_count, pile.missed_count) == (875, 2350, 1063)
+  expect (fragments, pile.covers().size, checksum) == (1071, 2376, 720_123_440)
+}
+
 test "a layer has its kind's outline, payload and sizes, and can be placed again" (seed: u32) {
   pile = covered(seed, 0.9)
   var again = Pile<Text>(pile.window())
@@ -88,42 +98,6 @@ test "a layer has its kind's outline, payload and sizes, and can be placed again
   }
 
   expect again.layers == pile.layers and again.owners() == pile.owners()
-}
-
-// The number of drops is fixed, because stopping at a coverage favors a last shape that lands well
-// inside. That would show with shapes that are this large for their window (README.md).
-test "the corners of a window are no barer than its middle" {
-  kinds = litter()
-  var corners = 0, middles = 0
-  for seed in 0..2000 {
-    var pile = Pile<Text>(Window(10, 10)), rng = random.new(seed)
-    pile.cover(kinds, edit rng, max_drops: 14) catch :out_of_drops {}
-    corners += [(0, 0), (9, 0), (0, 9), (9, 9)].count(((x, y)) => pile.owner(x, y) is none)
-    middles += [(3, 3), (6, 3), (3, 6), (6, 6)].count(((x, y)) => pile.owner(x, y) is none)
-  }
-
-  expect middles > 3000 and F64(corners).is_near(F64(middles), 0.07 * F64(middles))
-}
-
-// Returns the shares of 3000 piles that are bare at a corner, and in the middle.
-fn bare_shares(sizes: Sizes, coverage: F64, max_drops: Size?) -> (F64, F64) {
-  discs = Kind { outline: Outline.disc(), payload: 0, sizes }
-  var corners = 0, middles = 0
-  for seed in 0..3000 {
-    var pile = Pile<Int>(Window(120, 80)), rng = random.new(seed)
-    pile.cover([discs], edit rng, coverage, max_drops) catch :out_of_drops {}
-    corners += Int(pile.owner(0, 0) is none)
-    middles += Int(pile.owner(60, 40) is none)
-  }
-
-  (F64(corners) / 3000.0, F64(middles) / 3000.0)
-}
-
-test "large discs leave a corner barer if they stop at half, but not if four of them fall" {
-  sizes = Sizes { smallest: 20.0, largest: 60.0 }
-  (coverage, max_drops, corner, middle) = each((0.5, none, 0.45, 0.3), (1.0, some(4), 0.48, 0.48))
-  shares = bare_shares(sizes, coverage, max_drops)
-  expect shares.0.is_near(corner, 0.04) and shares.1.is_near(middle, 0.04)
 }
 
 test "max_drops stops shapes that are too small to finish" {

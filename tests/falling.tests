@@ -1,12 +1,13 @@
-// Checks by statistics what `cover` drops, as a user would see it.
+// Checks by statistics that shapes fall as they were asked to, and as thickly on a window's edges
+// and corners as on its middle.
 
 import math { tau }
 import random { Rng }
 
-import fallen { Angles, Kind, Layer, Outline, Pile, Placement, Sizes, Window }
+import fallen { Angles, Kind, Layer, Outline, Pile, Placement, Sizes, Window, Wrap }
 import ./helpers/chance { is_likely }
 import ./helpers/pictures { pixels_of }
-import ./helpers/shapes { box_ring }
+import ./helpers/shapes { box_ring, litter }
 
 // Returns the layers that come of dropping shapes one at a time, each on bare ground.
 fn lone_layers(kinds: [Kind<Int>], window: Window, drops: Int) -> List<Layer<Int>> {
@@ -130,5 +131,93 @@ test "shapes land in the same mix of kinds, sizes, angles and places as on a wid
   for traits in actual.keys() + expected.keys() {
     (a, b) = (F64(actual.get(traits) else 0), F64(expected.get(traits) else 0))
     expect a.is_near(b, 4.0 * (a + b).sqrt())
+  }
+}
+
+// The number of drops is fixed, because stopping at a coverage favors a last shape that lands well
+// inside. That would show with shapes that are this large for their window (README.md).
+test "the corners of a window are no barer than its middle" {
+  kinds = litter()
+  var corners = 0, middles = 0
+  for seed in 0..2000 {
+    var pile = Pile<Text>(Window(10, 10)), rng = random.new(seed)
+    pile.cover(kinds, edit rng, max_drops: 14) catch :out_of_drops {}
+    corners += [(0, 0), (9, 0), (0, 9), (9, 9)].count(((x, y)) => pile.owner(x, y) is none)
+    middles += [(3, 3), (6, 3), (3, 6), (6, 6)].count(((x, y)) => pile.owner(x, y) is none)
+  }
+
+  expect middles > 3000 and F64(corners).is_near(F64(middles), 0.07 * F64(middles))
+}
+
+// Returns the shares of 3000 piles that are bare at a corner, and in the middle.
+fn bare_shares(sizes: Sizes, coverage: F64, max_drops: Size?) -> (F64, F64) {
+  discs = Kind { outline: Outline.disc(), payload: 0, sizes }
+  var corners = 0, middles = 0
+  for seed in 0..3000 {
+    var pile = Pile<Int>(Window(120, 80)), rng = random.new(seed)
+    pile.cover([discs], edit rng, coverage, max_drops) catch :out_of_drops {}
+    corners += Int(pile.owner(0, 0) is none)
+    middles += Int(pile.owner(60, 40) is none)
+  }
+
+  (F64(corners) / 3000.0, F64(middles) / 3000.0)
+}
+
+test "large discs leave a corner barer if they stop at half, but not if four of them fall" {
+  sizes = Sizes { smallest: 20.0, largest: 60.0 }
+  (coverage, max_drops, corner, middle) = each((0.5, none, 0.45, 0.3), (1.0, some(4), 0.48, 0.48))
+  shares = bare_shares(sizes, coverage, max_drops)
+  expect shares.0.is_near(corner, 0.04) and shares.1.is_near(middle, 0.04)
+}
+
+const trials = 6000
+
+fn half_covered(wrap: Wrap) -> List<Pile<Int>> {
+  discs = Kind { outline: Outline.disc(), payload: 0, sizes: Sizes { smallest: 2.0, largest: 6.0 } }
+  List.filled_by(trials, seed => {
+    var pile = Pile<Int>(Window(10, 10), wrap), rng = random.new(seed)
+    pile.cover([discs], edit rng, coverage: 0.5)
+    pile
+  })
+}
+
+test "a half covered tile has every center inside, and is as often bare at a corner as anywhere" {
+  piles = half_covered(:both)
+  placements = piles.flat_map(pile => pile.layers.map(layer => layer.placement))
+  expect placements.all(placement => 0.0 <= placement.x < 10.0 and 0.0 <= placement.y < 10.0)
+
+  bare_share = 1.0 - piles.sum(pile => pile.coverage()) / F64(trials)
+  for (x, y) in [(0, 0), (9, 0), (0, 9), (9, 9), (0, 5), (5, 0), (5, 5)] {
+    expect is_likely(piles.count(pile => pile.owner(x, y) is none), trials, bare_share)
+  }
+}
+
+// The radius has a standard deviation of 1.15, so the margin is four times that of its mean.
+test "the top layer is larger on average only where shapes reach in from outside" {
+  (wrap, radius) =
+    each((Wrap.both, 4.0), (Wrap.across, 4.16), (Wrap.down, 4.16), (Wrap.neither, 4.3))
+  total = half_covered(wrap).sum(pile => pile.layers[0].placement.size)
+  expect (total / F64(trials)).is_near(radius, 0.06)
+}
+
+test "a wrapping edge gets each kind as often as the middle does" {
+  shard = Outline.polygon([(1.0, 0.0), (0.2, 0.5), (0.2, -0.5)])
+  kinds = [
+    Kind { outline: Outline.disc(), payload: 0, sizes: Sizes { smallest: 0.5, largest: 2.0 } },
+    Kind { outline: shard, payload: 1, sizes: Sizes { smallest: 2.0, largest: 5.0 } },
+  ]
+
+  // The mean areas are pi * 1.75 and 0.4 * 13, and a pixel goes to each kind in that proportion.
+  disc_share = 5.4978 / (5.4978 + 5.2)
+  wrap = each(Wrap.across, Wrap.down, Wrap.both)
+  piles = List.filled_by(1500, seed => {
+    var pile = Pile<Int>(Window(6, 5), wrap), rng = random.new(seed)
+    pile.cover(kinds, edit rng)
+    pile
+  })
+
+  for (x, y) in [(0, 0), (5, 4), (0, 2), (3, 0), (3, 2)] {
+    discs = piles.count(pile => pile.owner(x, y).map(i => pile.layers[i].payload) == 0)
+    expect is_likely(discs, piles.size, disc_share)
   }
 }

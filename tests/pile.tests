@@ -1,3 +1,5 @@
+// Checks the owners, fragments and covers that come of placing shapes beneath each other.
+
 import math { tau }
 import random
 

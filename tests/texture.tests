@@ -6,6 +6,44 @@ import fallen { Kind, Outline, Pile, Placement, Point, Sizes, Window, Wrap }
 import ./helpers/shapes { box, origin }
 import ./models/copies { random_shape }
 
+test "a pixel's place on a bar comes from the leftmost copy that's over it" {
+  middle = Placement { x: 4.0, y: 3.0 }
+  var pile = Pile<Text>(Window(8, 6), :across)
+  pile.place(box(-1, -3, 1, 3), middle, "post")
+  pile.place(box(-5, -1, 5, 1), middle, "bar")
+  expect pile.to_outline(1, 0, 2) == Point { x: 4.5, y: -0.5 }
+  expect pile.to_outline(1, 1, 2) == Point { x: -2.5, y: -0.5 }
+  expect pile.to_outline(1, each(7, -1), 2) == Point { x: 3.5, y: -0.5 }
+}
+
+fn slanted_bar() -> Outline {
+  Outline.polygon([(-5.0, -5.0), (-3.0, -5.0), (5.0, 5.0), (3.0, 5.0)])
+}
+
+test "a pixel's place on a slanted bar comes from the highest copy that's over it" {
+  var pile = Pile<Text>(Window(8, 8), :both)
+  pile.place(slanted_bar(), Placement { x: 4.0, y: 4.0 }, "a")
+  expect pile.to_outline(0, 0, 0) == Point { x: 4.5, y: 4.5 }
+  expect pile.to_outline(0, 1, 0) == Point { x: -2.5, y: -3.5 }
+  expect pile.to_outline(0, 7, 0) == Point { x: 3.5, y: 4.5 }
+  expect pile.owner(4, 0) is none and pile.to_outline(0, 4, 0) is none
+}
+
+test "a pixel has the same place on an outline when it's hidden, and when a sweep uncovers it" {
+  place = Point { x: 4.5, y: 4.5 }
+  var pile = Pile<Text>(Window(8, 8), :both)
+  pile.place(box(0, 0, 1, 1), origin, "box")
+  pile.place(slanted_bar(), Placement { x: 4.0, y: 4.0 }, "bar")
+  expect pile.owner(0, 0) == 0 and pile.to_outline(1, 0, 0) == place
+
+  expect pile.sweep(2) == 1
+  expect pile.layers.map(layer => layer.payload) == ["bar"]
+  expect pile.layers[0].fragments.map(fragment => fragment.area()) == [18]
+  for (x, y) in [(0, 0), (8, -8)] {
+    expect pile.owner(x, y) == 0 and pile.to_outline(0, x, y) == place
+  }
+}
+
 test "a pixel's place comes from the highest and then leftmost copy that's over it" (seed: u32) {
   var rng = random.new(seed)
   wrap = each(Wrap.all)
@@ -57,31 +95,4 @@ test "without wrapping, an owner's pixel is where its placement says" (seed: u32
       expect pile.to_outline(index, x, y) == pile.layers[index].placement.to_outline(x, y)
     }
   }
-}
-
-test "a pixel has the same place on an outline when it's hidden, and when a sweep uncovers it" {
-  bar = Outline.polygon([(-5.0, -5.0), (-3.0, -5.0), (5.0, 5.0), (3.0, 5.0)])
-  place = Point { x: 4.5, y: 4.5 }
-  var pile = Pile<Text>(Window(8, 8), :both)
-  pile.place(box(0, 0, 1, 1), origin, "box")
-  pile.place(bar, Placement { x: 4.0, y: 4.0 }, "bar")
-  expect pile.owner(0, 0) == 0 and pile.to_outline(1, 0, 0) == place
-
-  expect pile.sweep(2) == 1
-  expect pile.layers.map(layer => layer.payload) == ["bar"]
-  expect pile.layers[0].fragments.map(fragment => fragment.area()) == [18]
-  for (x, y) in [(0, 0), (8, -8)] {
-    expect pile.owner(x, y) == 0 and pile.to_outline(0, x, y) == place
-  }
-}
-
-test "in a tile of one pixel, a disc is missed, kept, hidden or refused" {
-  disc = Outline.disc()
-  var pile = Pile<Int>(Window(1, 1), :both)
-  expect pile.place(disc, Placement { ..origin, size: 0.5 }, 0) == :missed
-  expect pile.place(disc, origin, 1) == :kept(0)
-  for (x, y) in [(0, 0), (-7, 12)] { expect pile.to_outline(0, x, y) == Point { x: 0.5, y: 0.5 } }
-
-  expect pile.place(disc, Placement { x: 0.5, y: 0.5, size: 0.5 }, 2) == :hidden
-  expect pile.place(disc, Placement { ..origin, size: 1.001 }, 3) fails :bad_placement
 }

@@ -1,4 +1,4 @@
-// Checks piles whose windows wrap.
+// Checks that a shape that crosses a wrapping edge is still one shape.
 
 import fallen { Cover, Outline, Pile, Placement, Point, Window, Wrap }
 import ./helpers/pictures { picture, pixels_of }
@@ -68,23 +68,6 @@ test "a bar that overlaps its own copies has no hole, and doesn't cover itself" 
   expect bar_under_post(:neither).layers[1].fragments.size == 2
 }
 
-test "a pixel's place on the bar comes from the leftmost copy that's over it" {
-  pile = bar_under_post(:across)
-  expect pile.to_outline(1, 0, 2) == Point { x: 4.5, y: -0.5 }
-  expect pile.to_outline(1, 1, 2) == Point { x: -2.5, y: -0.5 }
-  expect pile.to_outline(1, each(7, -1), 2) == Point { x: 3.5, y: -0.5 }
-}
-
-test "a pixel's place on a slanted bar comes from the highest copy that's over it" {
-  bar = Outline.polygon([(-5.0, -5.0), (-3.0, -5.0), (5.0, 5.0), (3.0, 5.0)])
-  var pile = Pile<Text>(Window(8, 8), :both)
-  pile.place(bar, Placement { x: 4.0, y: 4.0 }, "a")
-  expect pile.to_outline(0, 0, 0) == Point { x: 4.5, y: 4.5 }
-  expect pile.to_outline(0, 1, 0) == Point { x: -2.5, y: -3.5 }
-  expect pile.to_outline(0, 7, 0) == Point { x: 3.5, y: 4.5 }
-  expect pile.owner(4, 0) is none and pile.to_outline(0, 4, 0) is none
-}
-
 test "an outline that's drawn off center comes in over the other edge" {
   outline = box(5, -1, 7, 1)
   var pile = Pile<Text>(window, :across)
@@ -101,4 +84,15 @@ test "pixels that meet only at the tile's corner are in different fragments" {
     "a",
   )
   expect pieces(pile, 0) == [[(0, 0)], [(7, 5)]]
+}
+
+test "in a tile of one pixel, a disc is missed, kept, hidden or refused" {
+  disc = Outline.disc()
+  var pile = Pile<Int>(Window(1, 1), :both)
+  expect pile.place(disc, Placement { ..origin, size: 0.5 }, 0) == :missed
+  expect pile.place(disc, origin, 1) == :kept(0)
+  for (x, y) in [(0, 0), (-7, 12)] { expect pile.to_outline(0, x, y) == Point { x: 0.5, y: 0.5 } }
+
+  expect pile.place(disc, Placement { x: 0.5, y: 0.5, size: 0.5 }, 2) == :hidden
+  expect pile.place(disc, Placement { ..origin, size: 1.001 }, 3) fails :bad_placement
 }
