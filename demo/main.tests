@@ -18,7 +18,8 @@ test "each scene shows its ground only where no shape fell" {
   }
 }
 
-// A break in a vein or a shadow would stay at the edge, while the rest of the picture moved.
+// A break in a vein or a shadow would stay at the edge, while the rest of the picture moved. It
+// shows only at a pixel that has wrapped, since one that moves with the shapes keeps its offset.
 test "a tile is the same picture wherever it's cut" {
   scene = each(Scene.all)
   window = Window(210, 200)
@@ -36,7 +37,27 @@ test "a tile is the same picture wherever it's cut" {
 
   for y in 0..window.height {
     for x in 0..window.width {
-      expect scene.color_at(rolled, x + 90, y - 70) == scene.color_at(pile, x, y)
+      color = scene.color_at(pile, x, y)
+      (column, row) = ((x + 90).floor_mod(window.width), (y - 70).floor_mod(window.height))
+      expect scene.color_at(rolled, column, row) == color
+      expect scene.color_at(rolled, x + 90, y - 70) == color
+    }
+  }
+}
+
+fn lone_leaf(center: F64) -> Pile<Look> {
+  var rng = random.new(1), pile = Pile<Look>(Window(200, 200), :both)
+  leaf = Scene.leaves.kinds(edit rng)[0]
+  pile.place(leaf.outline, Placement { x: center, y: center, size: 60.0 }, leaf.payload)
+  pile
+}
+
+test "a leaf on a tile's corner has the same veins as one in its middle" {
+  (corner, middle) = (lone_leaf(0.0), lone_leaf(100.0))
+  for y in 0..200 {
+    for x in 0..200 {
+      expect Scene.leaves.color_at(corner, x, y)
+        == Scene.leaves.color_at(middle, (x + 100) % 200, (y + 100) % 200)
     }
   }
 }
