@@ -92,7 +92,9 @@ pub fn Copies.draw(self) -> Drawing fails Problem {
 
   Placement { x, y, size, angle } = @placement
   is_finite = x.is_finite() and y.is_finite() and angle.is_finite()
-  if not is_finite or not @outline.allows_size(size, @tiling) { fail :bad_placement }
+  if not is_finite or not @outline.is_within_reach_and_tile_limits(size, @tiling) {
+    fail :bad_placement
+  }
 
   Home { placement, region } = @home()
   spans = @outline.spans_in(placement, region)

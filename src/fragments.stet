@@ -137,7 +137,7 @@ fn link_neighbors(spans: [Span]) -> List<Int> {
     invariant 0 <= first_above <= i
     invariant i == spans.size or every k in 0..first_above { is_left_behind(spans[k], spans[i]) }
     invariant every labels: List<Int> {
-      labels.size != spans.size or follows(labels, links) == matches_across(labels, spans, i)
+      labels.size != spans.size or follows(labels, links) == matches_neighbors(labels, spans, i)
     }
 
     while (spans[first_above].y, spans[first_above].end) <= (span.y - 1, span.start) {
@@ -150,7 +150,7 @@ fn link_neighbors(spans: [Span]) -> List<Int> {
       invariant every labels: List<Int> {
         labels.size != spans.size
           or follows(labels, links)
-            == (matches_across(labels, spans, i) and matches_earlier(labels, spans, i, above))
+            == (matches_neighbors(labels, spans, i) and matches_earlier(labels, spans, i, above))
       }
 
       join(edit links, above, i)
@@ -169,7 +169,7 @@ fn link_across(edit links: [Int], spans: [Span], width: Int) {
   claim every labels: List<Int> {
     labels.size != spans.size
       or follows(labels, links)
-        == (follows(labels, old links) and matches_sides(labels, spans, width, spans.size))
+        == (follows(labels, old links) and matches_over_sides(labels, spans, width, spans.size))
   }
 
   var first = 0
@@ -179,7 +179,7 @@ fn link_across(edit links: [Int], spans: [Span], width: Int) {
     invariant every labels: List<Int> {
       labels.size != spans.size
         or follows(labels, links)
-          == (follows(labels, old links) and matches_sides(labels, spans, width, i))
+          == (follows(labels, old links) and matches_over_sides(labels, spans, width, i))
     }
 
     if span.y != spans[first].y { first = i }
@@ -195,7 +195,7 @@ fn link_down(edit links: [Int], spans: [Span], height: Int) {
   claim every labels: List<Int> {
     labels.size != spans.size
       or follows(labels, links)
-        == (follows(labels, old links) and matches_ends(labels, spans, height, spans.size))
+        == (follows(labels, old links) and matches_over_bottom(labels, spans, height, spans.size))
   }
 
   var first_top = 0
@@ -207,7 +207,7 @@ fn link_down(edit links: [Int], spans: [Span], height: Int) {
     invariant every labels: List<Int> {
       labels.size != spans.size
         or follows(labels, links)
-          == (follows(labels, old links) and matches_ends(labels, spans, height, i))
+          == (follows(labels, old links) and matches_over_bottom(labels, spans, height, i))
     }
 
     if span.y != height - 1 { continue }
@@ -220,7 +220,7 @@ fn link_down(edit links: [Int], spans: [Span], height: Int) {
         labels.size != spans.size
           or follows(labels, links)
             == (follows(labels, old links)
-              and matches_ends(labels, spans, height, i)
+              and matches_over_bottom(labels, spans, height, i)
               and matches_top(labels, spans, height, i, top))
       }
 

@@ -74,11 +74,12 @@ pub fn Outline.of_rings(corners: [List<(F64, F64)>]) -> Outline fails Problem {
   Outline { form: :rings(Frozen.of(rings)), reach }
 }
 
-internal fn Outline.allows_size(self, size: F64, tiling: Tiling) -> Bool {
+// Says whether a size is above 0, and keeps the shape within both `max_reach` and a tile's limit.
+internal fn Outline.is_within_reach_and_tile_limits(self, size: F64, tiling: Tiling) -> Bool {
   claim result
     == (size > 0.0 and size * @reach <= 1e12 and @fits_tile(size, tiling.window, tiling.wrap))
 
-  size > 0.0 and size * @reach <= max_reach and tiling.allows_size(size, @reach)
+  size > 0.0 and size * @reach <= max_reach and tiling.is_within_tile_limit(size, @reach)
 }
 
 // Returns all the window's pixels that the shape is over, hidden or not, in reading order. In a

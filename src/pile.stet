@@ -12,7 +12,7 @@ import ./ground { Ground }
 import ./outline { Outline }
 import ./pixels { Span, Window, are_in_reading_order, has_pixel }
 import ./problem { Problem }
-import ./rain { Kind, Rain, falls_within, fits }
+import ./rain { Kind, Rain, falls_within, has_size_and_angle_in }
 import ./tiling { Tiling, Wrap }
 
 // A shape that can be seen, at least in part.
@@ -362,7 +362,7 @@ pub fn Pile.cover(
     any kind in kinds {
       kind.weight > 0.0
         and identical((outline, payload), (kind.outline, kind.payload))
-        and fits(placement, kind.sizes, kind.angles)
+        and has_size_and_angle_in(placement, kind.sizes, kind.angles)
     }
   }
 

@@ -104,7 +104,7 @@ fn open_sides(wraps: Bool) -> F64 {
 
 spec fn Kind.is_valid(self, tiling: Tiling) -> Bool {
   @sizes.is_valid()
-    and @outline.allows_size(@sizes.largest, tiling)
+    and @outline.is_within_reach_and_tile_limits(@sizes.largest, tiling)
     and @angles.least <= @angles.most
     and (@angles.most - @angles.least).is_finite()
     and 0.0 <= @weight < F64.infinity()
@@ -125,18 +125,20 @@ spec fn has_kind(sources: [Source], kind: Int) -> Bool {
 fn check<T: Owned>(kind: Kind<T>, index: Int, tiling: Tiling) fails Problem {
   claim succeeds == kind.is_valid(tiling)
 
-  if not kind.sizes.is_valid() or not kind.outline.allows_size(kind.sizes.largest, tiling) {
+  if not kind.sizes.is_valid()
+      or not kind.outline.is_within_reach_and_tile_limits(kind.sizes.largest, tiling) {
     fail :bad_sizes(index)
   }
 
-  sweep = kind.angles.most - kind.angles.least
-  if not sweep.is_finite() or sweep < 0.0 { fail :bad_angles(index) }
+  angle_range = kind.angles.most - kind.angles.least
+  if not angle_range.is_finite() or angle_range < 0.0 { fail :bad_angles(index) }
   if not kind.weight.is_finite() or kind.weight < 0.0 { fail :bad_weight(index) }
 }
 
 pub fn Rain.next(self, edit rng: Rng) -> Drop {
   claim any source in @sources {
-    source.kind == result.kind and fits(result.placement, source.sizes, source.angles)
+    source.kind == result.kind
+      and has_size_and_angle_in(result.placement, source.sizes, source.angles)
   }
 
   claim falls_within(result.placement, @tiling)
@@ -152,7 +154,7 @@ pub fn Rain.next(self, edit rng: Rng) -> Drop {
 
 fn pick_center(edit rng: Rng, length: Int, wraps: Bool, reach: F64) -> F64 {
   require 1 <= length < 1 << 32
-  claim if wraps { is_within(result, length) }
+  claim if wraps { lies_along(result, length) }
 
   margin = if wraps { 0.0 } else { reach }
   between(edit rng, -margin, F64(length) + margin)
@@ -161,14 +163,15 @@ fn pick_center(edit rng: Rng, length: Int, wraps: Bool, reach: F64) -> F64 {
 // Says that a center is within the window, in each direction that wraps.
 pub spec fn falls_within(placement: Placement, tiling: Tiling) -> Bool {
   Tiling { window, wrap } = tiling
-  (wrap is :neither | :down or is_within(placement.x, window.width))
-    and (wrap is :neither | :across or is_within(placement.y, window.height))
+  (wrap is :neither | :down or lies_along(placement.x, window.width))
+    and (wrap is :neither | :across or lies_along(placement.y, window.height))
 }
 
-spec fn is_within(center: F64, length: Int) -> Bool { 0.0 <= center <= F64(length) + 1e-5 }
+// Says that a center is within a side of the window, give or take rounding at its far end.
+spec fn lies_along(center: F64, length: Int) -> Bool { 0.0 <= center <= F64(length) + 1e-5 }
 
 // A size that isn't a number is left to `Pile.place`, which refuses it.
-pub spec fn fits(placement: Placement, sizes: Sizes, angles: Angles) -> Bool {
+pub spec fn has_size_and_angle_in(placement: Placement, sizes: Sizes, angles: Angles) -> Bool {
   (if sizes.smallest <= sizes.largest {
     not (placement.size < sizes.smallest or placement.size > sizes.largest)
   } else {

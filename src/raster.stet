@@ -242,7 +242,7 @@ spec fn is_past(pixel: Int, position: F64) -> Bool {
 }
 
 // Says that the center of a column or a row is at or past `from`, and before `to`.
-spec fn is_within(pixel: Int, from: F64, to: F64) -> Bool {
+spec fn has_center_between(pixel: Int, from: F64, to: F64) -> Bool {
   not is_before(pixel, from) and is_before(pixel, to)
 }
 
@@ -251,7 +251,7 @@ spec fn is_within(pixel: Int, from: F64, to: F64) -> Bool {
 pub spec fn is_in_disc(center: Point, radius: F64, x: Int, y: Int) -> Bool {
   rise = (F64(y) + 0.5 - center.y).abs()
   half_chord = ((radius - rise) * (radius + rise)).sqrt()
-  is_within(y, center.y - radius, center.y + radius)
+  has_center_between(y, center.y - radius, center.y + radius)
     and not (rise >= radius)
     and is_past(x, center.x - half_chord)
     and is_before(x, center.x + half_chord)
@@ -262,6 +262,6 @@ pub spec fn is_in_polygon(edges: [Edge], x: Int, y: Int) -> Bool {
   edges.count(edge => passes_left_of(edge, x, y)) % 2 == 1
 }
 
-pub spec fn passes_left_of(edge: Edge, x: Int, y: Int) -> Bool {
-  is_within(y, edge.top.y, edge.bottom.y) and not is_before(x, edge.x_at(F64(y) + 0.5))
+spec fn passes_left_of(edge: Edge, x: Int, y: Int) -> Bool {
+  has_center_between(y, edge.top.y, edge.bottom.y) and not is_before(x, edge.x_at(F64(y) + 0.5))
 }

@@ -15,14 +15,14 @@ pub table Wrap | is_across: Bool | is_down: Bool {
 pub data Tiling { window: Window, wrap: Wrap }
 
 // Within this limit, a shape that's centered in the window reaches no farther than the next tile.
-pub fn Tiling.allows_size(self, size: F64, reach: F64) -> Bool {
-  (not @wrap.is_across or stays_within(size, reach, F64(@window.width)))
-    and (not @wrap.is_down or stays_within(size, reach, F64(@window.height)))
+pub fn Tiling.is_within_tile_limit(self, size: F64, reach: F64) -> Bool {
+  (not @wrap.is_across or reaches_no_farther_than(size, reach, F64(@window.width)))
+    and (not @wrap.is_down or reaches_no_farther_than(size, reach, F64(@window.height)))
 }
 
 // A caller may work the limit out either way, and rounding can make each refuse what the other
 // allows.
-fn stays_within(size: F64, reach: F64, length: F64) -> Bool {
+fn reaches_no_farther_than(size: F64, reach: F64, length: F64) -> Bool {
   size * reach <= length or size <= length / reach
 }
 
@@ -106,7 +106,7 @@ spec fn repeats_at(span: Span, window: Window, x: Int, y: Int) -> Bool {
       or span.has(x + window.width, span.y))
 }
 
-pub spec fn has_repeat(spans: [Span], window: Window, x: Int, y: Int) -> Bool {
+spec fn has_repeat(spans: [Span], window: Window, x: Int, y: Int) -> Bool {
   any span in spans { repeats_at(span, window, x, y) }
 }
 

@@ -22,18 +22,19 @@ spec fn matches_earlier(labels: [Int], spans: [Span], j: Int, count: Int) -> Boo
 }
 
 // Says that any two of the first `count` spans have the same label if they touch.
-spec fn matches_across(labels: [Int], spans: [Span], count: Int) -> Bool {
+spec fn matches_neighbors(labels: [Int], spans: [Span], count: Int) -> Bool {
   every j in 0..count { matches_earlier(labels, spans, j, j) }
 }
 
 spec fn joins_neighbors(links: [Int], spans: [Span]) -> Bool {
   every labels: List<Int> {
-    labels.size != spans.size or follows(labels, links) == matches_across(labels, spans, spans.size)
+    labels.size != spans.size
+      or follows(labels, links) == matches_neighbors(labels, spans, spans.size)
   }
 }
 
 // Says that each of the first `count` spans has the label of any that it faces over the right edge.
-spec fn matches_sides(labels: [Int], spans: [Span], width: Int, count: Int) -> Bool {
+spec fn matches_over_sides(labels: [Int], spans: [Span], width: Int, count: Int) -> Bool {
   0 <= count <= spans.size and every j in 0..count {
     every k in 0..j {
       not faces_across(spans[k], spans[j], width) or labels.get(k) == labels.get(j)
@@ -48,7 +49,7 @@ spec fn matches_top(labels: [Int], spans: [Span], height: Int, j: Int, count: In
   }
 }
 
-spec fn matches_ends(labels: [Int], spans: [Span], height: Int, count: Int) -> Bool {
+spec fn matches_over_bottom(labels: [Int], spans: [Span], height: Int, count: Int) -> Bool {
   every j in 0..count { matches_top(labels, spans, height, j, j) }
 }
 

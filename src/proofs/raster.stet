@@ -5,7 +5,7 @@ part of raster
 spec fn Rows.has(self, y: Int) -> Bool { @start <= y < @end }
 
 spec fn crosses(edge: Edge, y: Int, region: Region) -> Bool {
-  region.top <= y < region.bottom and is_within(y, edge.top.y, edge.bottom.y)
+  region.top <= y < region.bottom and has_center_between(y, edge.top.y, edge.bottom.y)
 }
 
 // The column at which an edge crosses a row, if it does.
