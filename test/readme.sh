@@ -16,8 +16,11 @@ for number in 1 2 3 4; do
   stet run src/main.stet >"../printed$number"
 done
 
-# The second prints four copies of a tile, which has leaves, veins and ground.
+# The first prints just what README.md shows.
 cd ..
+awk '/^```/ { inside = /text/; next } inside' "$package/README.md" | cmp - printed1
+
+# The second prints four copies of a tile, which has leaves, veins and ground.
 head -n 14 printed2 | cut -c 1-32 >tile
 paste -d '\0' tile tile >row
 cat row row | cmp - printed2
