@@ -1,7 +1,5 @@
 // Windows that repeat across a floor, and the folding of the floor's pixels into the window.
 
-import arrays
-
 import ./pixels { Span, Window, are_in_reading_order, has_pixel, overlaps }
 
 // The directions in which a window repeats. Across is left to right, and down is top to bottom.
@@ -64,8 +62,8 @@ fn add_pieces(edit pieces: List<Span>, span: Span, window: Window) {
       == (has_pixel(old pieces, x, y) or (window.has(x, y) and repeats_at(span, window, x, y)))
   }
 
-  for piece in cut(span, window) {
-    if piece.start < piece.end { pieces.push(piece) }
+  for shift in [-window.width, 0, window.width] {
+    if piece_in_tile(span, shift, window) is some(piece) { pieces.push(piece) }
   }
 }
 
@@ -86,16 +84,16 @@ fn folds_onto(span: Span, wanted: [Span], window: Window) -> Bool {
     if window.has(x, y) and has_pixel(wanted, x, y) and repeats_at(span, window, x, y) { result }
   }
 
-  cut(span, window).any(piece => piece.start < piece.end and overlaps(wanted, piece))
+  [-window.width, 0, window.width].any(shift => {
+    piece_in_tile(span, shift, window) is some(piece) and overlaps(wanted, piece)
+  })
 }
 
-// Cuts a span at the window's left and right edges, and moves each piece into the window. Where the
-// span has no such piece, the end isn't past the start.
-fn cut(span: Span, window: Window) -> [Span; 3] {
-  y = span.y.floor_mod(window.height)
-  arrays.map([-window.width, 0, window.width], shift => {
-    Span { y, start: max(span.start - shift, 0), end: min(span.end - shift, window.width) }
-  })
+// Returns the piece of a span that's in the tile `shift` pixels to the right, moved into the
+// window.
+fn piece_in_tile(span: Span, shift: Int, window: Window) -> Span? {
+  (start, end) = (max(span.start - shift, 0), min(span.end - shift, window.width))
+  if start < end { Span { y: span.y.floor_mod(window.height), start, end } } else { none }
 }
 
 // Says that a span has a pixel, or the same pixel of one of the eight tiles around it.
