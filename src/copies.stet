@@ -19,7 +19,8 @@ pub data Copies { outline: read Outline, placement: Placement, tiling: Tiling }
 // The home copy, and the pixels that matter to it.
 data Home { placement: Placement, region: Region }
 
-fn Copies.home(self) -> Home {
+// This runs for every drop and every pixel of a texture, where a call would cost about 2%.
+inline fn Copies.home(self) -> Home {
   placement = home_placement(@placement, @tiling)
   Home { placement, region: home_region(placement, placement.size * @outline.reach, @tiling) }
 }
